@@ -1,0 +1,2 @@
+// Writes SNMP polling requests, and reads batches of replies into tables. The caller keeps the
+// sockets and the timers.
