@@ -1,2 +1,4 @@
 // Writes SNMP polling requests, and reads batches of replies into tables. The caller keeps the
 // sockets and the timers.
+
+import ./src/oid
