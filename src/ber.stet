@@ -1,0 +1,104 @@
+// The part of ASN.1's Basic Encoding Rules (X.690) that SNMP uses. An element is a tag, a length
+// and that many bytes of content.
+//
+// Devices often pad lengths and numbers. Padding has only one meaning, so it's accepted.
+
+must not panic
+
+import ./oid { Oid }
+
+pub const integer_tag: u8 = 0x02
+pub const octets_tag: u8 = 0x04
+pub const null_tag: u8 = 0x05
+pub const oid_tag: u8 = 0x06
+pub const sequence_tag: u8 = 0x30
+
+const max_u32 = 0xffff_ffff
+const max_u64 = 0xffff_ffff_ffff_ffff
+
+pub data Element { tag: u8, content: [u8] }
+
+// Reads the elements that follow one another in `rest`.
+pub data Reader { rest: [u8] }
+
+// Returns the next element, or none unless all of it is there.
+pub fn Reader.element(edit self) -> Element? {
+  claim if result is not none { @rest.size < old @rest.size }
+
+  [tag, first, ..] = @rest else return none
+
+  // SNMP forbids both a tag of several bytes and a length that's left open.
+  if tag & 0x1f == 0x1f or first == 0x80 { return none }
+
+  start = if first < 0x80 { 2 } else { 2 + Int(first) - 0x80 }
+  length = if first < 0x80 { u64(first) } else { try read_unsigned(try @rest.slice(2, start)) }
+  if length > u64(@rest.size - start) { return none }
+
+  end = start + Int(length)
+  content = @rest[start..end]
+  @rest = @rest[end..]
+  Element { tag, content }
+}
+
+// Returns the content of the next element, or none unless it has this tag.
+pub fn Reader.content(edit self, tag: u8) -> [u8]? {
+  claim if result is not none { @rest.size < old @rest.size }
+
+  element = try @element()
+  if element.tag == tag { element.content } else { none }
+}
+
+pub fn Reader.integer(edit self) -> Int? { read_signed(try @content(integer_tag)) }
+
+// Returns none if there are no bytes, or if the number needs more than 64 bits. Some devices leave
+// out the zero that belongs before a high first byte, so that byte is never taken as a sign.
+pub fn read_unsigned(content: [u8]) -> u64? {
+  claim (result is not none) == (content.size > 0 and big_endian(content) <= max_u64)
+  claim if result is some(number) { number == big_endian(content) }
+
+  if content.is_empty() { return none }
+  var number: u64 = 0
+  for at, byte in content {
+    invariant number == big_endian(content[..at])
+
+    if number > max_u64 / 256 {
+      proof big_endian_join(content[..at + 1], content[at + 1..])
+      return none
+    }
+
+    number = number * 256 + u64(byte)
+  }
+
+  number
+}
+
+// Reads a number in two's complement. Returns none if there are no bytes, or if it isn't an Int.
+pub fn read_signed(content: [u8]) -> Int? {
+  var number = Int(i8.wrap(try content.first()))
+  for byte in content[1..] { number = try number.checked_mul(256)?.checked_add(Int(byte)) }
+  number
+}
+
+// Each number has seven bits in a byte, whose high bit says that more follow. The first one holds
+// the identifier's first two numbers, x and y, as 40x + y.
+pub fn read_oid(content: [u8]) -> Oid? {
+  if content.last() is some(byte) and byte >= 0x80 { return none }
+
+  var numbers = List<u32>(), packed = 0
+  for byte in content {
+    packed = packed * 128 + Int(byte & 0x7f)
+    if packed > max_u32 + 80 { return none }
+    if byte >= 0x80 { continue }
+
+    if numbers.is_empty() {
+      root = min(packed / 40, 2)
+      numbers.push(u32(root))
+      packed -= 40 * root
+    }
+
+    numbers.push(try u32.of(packed))
+    packed = 0
+  }
+
+  numbers
+}
