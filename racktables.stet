@@ -1,5 +1,5 @@
 // Writes SNMP polling requests, and reads batches of replies into tables. The caller keeps the
 // sockets and the timers.
 
-import ./src/ber
 import ./src/oid
+import ./src/value
