@@ -2,4 +2,5 @@
 // sockets and the timers.
 
 import ./src/oid
+import ./src/reply
 import ./src/value
