@@ -3,4 +3,5 @@
 
 import ./src/oid
 import ./src/reply
+import ./src/request
 import ./src/value

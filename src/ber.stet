@@ -102,3 +102,44 @@ pub fn read_oid(content: [u8]) -> Oid? {
 
   numbers
 }
+
+// Returns an element, with its length in the shortest form.
+pub fn element(tag: u8, content: [u8]) -> List<u8> {
+  if content.size < 0x80 { return concat([[tag, u8(content.size)], content]) }
+
+  length = u64(content.size).be_bytes()
+  padding = length.skip(0, "\0")
+  concat([[tag, u8(0x88 - padding)], length[padding..], content])
+}
+
+// Returns an integer element, in the fewest bytes that keep its sign.
+pub fn integer(number: i32) -> List<u8> {
+  size = match number {
+    -0x80..=0x7f => 1
+    -0x8000..=0x7fff => 2
+    -0x80_0000..=0x7f_ffff => 3
+    else => 4
+  }
+
+  element(integer_tag, u32.wrap(number).be_bytes()[4 - size..])
+}
+
+// Returns an identifier element, in the form that `read_oid` describes.
+pub fn identifier(numbers: [u32]) -> List<u8> {
+  proved require oid.is_valid(numbers)
+
+  var content = List<u8>()
+  put_base128(edit content, 40 * Int(numbers[0]) + Int(numbers[1]))
+  for number in numbers[2..] { put_base128(edit content, Int(number)) }
+  element(oid_tag, content)
+}
+
+fn put_base128(edit out: List<u8>, number: Int) {
+  proved require 0 <= number < 1 << 35
+
+  for shift in [28, 21, 14, 7] {
+    if number >> shift > 0 { out.push(u8((number >> shift) & 0x7f) | 0x80) }
+  }
+
+  out.push(u8(number & 0x7f))
+}

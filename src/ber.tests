@@ -53,3 +53,35 @@ test "an identifier that's cut short or has a number over 32 bits is refused" {
   expect read_oid(hex(each("2b 82", "2b 9080808000", "9080808050", "2b ffffffffffffffffffff7f")))
     is none
 }
+
+test "a length is written in its shortest form, and reads back" {
+  (size, header) = each((0, "00"), (127, "7f"), (128, "8180"), (256, "820100"), (65536, "83010000"))
+  content = List.filled(size, u8(7))
+  bytes = element(octets_tag, content)
+  expect bytes == hex("04 {header}") + content
+
+  var reader = Reader { rest: bytes }
+  expect reader.content(octets_tag) == content[..]
+}
+
+test "an integer is written in its shortest form" {
+  expect integer(0) == hex("02 01 00")
+  expect integer(-128) == hex("02 01 80")
+  expect integer(128) == hex("02 02 0080")
+  expect integer(-32769) == hex("02 03 ff7fff")
+  expect integer(0x80_0000) == hex("02 04 00800000")
+}
+
+test "an integer reads back" (number: i32) {
+  bytes = integer(number)
+  var reader = Reader { rest: bytes }
+  expect reader.integer() == Int(number)
+}
+
+test "an identifier reads back" (second: u32, rest: List<u32>) {
+  root: u32 = each(0, 1, 2)
+  numbers: Oid = [root, if root == 2 { second } else { second % 40 }] + rest
+  bytes = identifier(numbers)
+  var reader = Reader { rest: bytes }
+  expect read_oid(reader.content(oid_tag) else panic("no element")) == numbers
+}
