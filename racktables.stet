@@ -1,6 +1,7 @@
 // Writes SNMP polling requests, and reads batches of replies into tables. The caller keeps the
 // sockets and the timers.
 
+import ./src/key
 import ./src/oid
 import ./src/reply
 import ./src/request
