@@ -6,3 +6,4 @@ import ./src/oid
 import ./src/reply
 import ./src/request
 import ./src/value
+import ./src/scan

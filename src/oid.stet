@@ -34,3 +34,26 @@ pub spec fn precedes(a: [u32], b: [u32]) -> Bool {
   if a.size == 0 { return true }
   if a[0] == b[0] { precedes(a[1..], b[1..]) } else { a[0] < b[0] }
 }
+
+pub proof fn order_is_strict(a: [u32], b: [u32]) {
+  claim not (precedes(a, b) and precedes(b, a))
+  claim precedes(a, b) or precedes(b, a) or a == b
+
+  if a.size > 0 and b.size > 0 { order_is_strict(a[1..], b[1..]) }
+}
+
+pub proof fn order_is_transitive(a: [u32], b: [u32], c: [u32]) {
+  claim if precedes(a, b) and precedes(b, c) { precedes(a, c) }
+  claim if not precedes(b, a) and precedes(b, c) { precedes(a, c) and not precedes(c, a) }
+
+  if a.size > 0 and b.size > 0 and c.size > 0 { order_is_transitive(a[1..], b[1..], c[1..]) }
+}
+
+// An identifier that's past a column is past all of its cells.
+pub proof fn past_every_cell(column: [u32], index: [u32], later: [u32]) {
+  claim if not precedes(later, column) and not later.starts_with(column) {
+    not precedes(later, column + index)
+  }
+
+  if column.size > 0 and later.size > 0 { past_every_cell(column[1..], index, later[1..]) }
+}

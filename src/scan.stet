@@ -1,0 +1,96 @@
+// A walk's progress down one column.
+
+must not panic
+
+import ./oid { Oid, is_before, precedes }
+import ./reply { Binding }
+import ./value { Value }
+
+pub type Cell =
+  | present(Value)
+  | missing  // The device has no value here.
+  | unread   // The walk hasn't got this far in the column.
+
+pub type Scan {
+  pub readonly column: Oid,
+  // The last identifier that the device gave, or at first the column's own.
+  pub readonly last: Oid,
+  pub readonly is_at_end_of_view: Bool = false,
+  pub readonly values: Map<List<u32>, Value> = Map(),  // By index.
+}
+  claim oid.is_valid(@column) and not precedes(@last, @column)
+  claim every index, _ in @values { not precedes(@last, @column + index) }
+
+pub fn Scan.new(column: Oid) -> Scan {
+  proved require oid.is_valid(column)
+
+  claim result.column == column and result.values.is_empty() and not result.is_finished()
+
+  Scan { column, last: column }
+}
+
+pub fn Scan.is_finished(self) -> Bool { @is_at_end_of_view or not @last.starts_with(@column) }
+
+// Returns true if the binding comes after all that the device has given. An end of view does,
+// whatever identifier it carries.
+pub fn Scan.is_advanced_by(self, binding: Binding) -> Bool {
+  binding.answer is :end_of_view or (not @is_at_end_of_view and is_before(@last, binding.oid))
+}
+
+// Returns the index of the cell that a binding fills, or none if it has no value for this column.
+pub fn Scan.index_of(self, binding: Binding) -> [u32]? {
+  from binding
+  claim (result is not none) == (binding.answer is :found(_) and binding.oid.starts_with(@column))
+  claim if result is some(index) { binding.oid == @column + index }
+
+  if binding.answer is :found(_) { binding.oid.strip_prefix(@column) } else { none }
+}
+
+pub fn Scan.advance(edit self, binding: Binding) {
+  proved require @is_advanced_by(binding)
+
+  claim @column == old @column
+
+  // The value is kept under its own index, and nothing else is added or changed.
+  claim every index: List<u32> {
+    if binding.answer is :found(value) and binding.oid == @column + index {
+      @values.get(index) == value
+    } else {
+      @values.get(index) == (old @values).get(index)
+    }
+  }
+
+  // A cell that has been called present or missing never changes.
+  claim every index: List<u32> {
+    (old self).cell(index) is :unread or @cell(index) == (old self).cell(index)
+  }
+
+  if binding.answer is :end_of_view {
+    @is_at_end_of_view = true
+    return
+  }
+
+  proof oid.order_is_transitive(@column, @last, binding.oid)
+  prove every index: List<u32> {
+    if not precedes(@last, @column + index) { not precedes(binding.oid, @column + index) }
+  } by {
+    oid.order_is_transitive(@column + index, @last, binding.oid)
+  }
+
+  proof oid.order_is_strict(binding.oid, binding.oid)
+
+  if binding.answer is :found(value) and @index_of(binding) is some(index) {
+    @values[index] = value
+  }
+
+  @last = binding.oid
+}
+
+pub fn Scan.cell(self, index: [u32]) -> Cell {
+  claim if @is_finished() { result is not :unread } by {
+    oid.past_every_cell(@column, index, @last)
+  }
+
+  if @values.get(index) is some(value) { return :present(value) }
+  if @is_at_end_of_view or not is_before(@last, @column + index) { :missing } else { :unread }
+}
