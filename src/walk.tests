@@ -1,0 +1,123 @@
+import ./failure { Offender }
+import ./helpers { Response, end_of_view_at, number_at }
+import ./oid { Oid }
+import ./scan { Cell }
+
+const pair = Layout { key: [:number], columns: [[1, 3, 1], [1, 3, 2]] }
+
+fn settings(batch_size: i32, version: Version = :v2c) -> Settings {
+  Settings { version, community: "public".bytes, batch_size }
+}
+
+fn sends(id: i32, operation: Operation, oids: [Oid], version: Version = :v2c) -> Step {
+  :send(request.encode_request(Request { version, community: "public".bytes, id, operation, oids }))
+}
+
+fn bulk(max_repetitions: i32) -> Operation { :get_bulk(Bulk { non_repeaters: 0, max_repetitions }) }
+
+fn present(number: Int) -> Cell { :present(:integer(number)) }
+
+fn Walk.cells(self) -> List<List<Cell>> { @table().rows.map(row => row.cells) }
+
+// Makes a request, and gives it this reply.
+fn Walk.exchange(edit self, response: Response) {
+  expect @next_request(response.id) is :send(_)
+  expect @receive(response.bytes()) == :accepted
+}
+
+test "each column resumes where its own values stopped" {
+  var walk = Walk.new(settings(2), pair)
+  expect walk.next_request(1) == sends(1, bulk(2), [[1, 3, 1], [1, 3, 2]])
+
+  // The batch is cut short in its second round.
+  first = [number_at([1, 3, 1, 9], 1), number_at([1, 3, 2, 10], 2), number_at([1, 3, 1, 10], 3)]
+  expect walk.receive(Response { id: 1, bindings: first }.bytes()) == :accepted
+  expect walk.next_request(2) == sends(2, bulk(2), [[1, 3, 1, 10], [1, 3, 2, 10]])
+
+  // The first column runs on into the second, whose value mustn't be taken for its own.
+  second = [number_at([1, 3, 2, 10], 2), number_at([1, 3, 2, 11], 4)]
+  expect walk.receive(Response { id: 2, bindings: second }.bytes()) == :accepted
+  expect walk.next_request(3) == sends(3, bulk(2), [[1, 3, 2, 11]])
+  expect not walk.table().is_complete
+
+  expect walk.receive(Response { id: 3, bindings: [end_of_view_at([1, 3, 2, 11])] }.bytes())
+    == :accepted
+  expect walk.next_request(4) == :complete
+  expect walk.table().is_complete
+  expect walk.cells() == [[present(1), :missing], [present(3), present(2)], [:missing, present(4)]]
+}
+
+test "version 1 and a batch of one ask with get-next" {
+  var old_device = Walk.new(settings(50, :v1), pair), cautious = Walk.new(settings(1), pair)
+  expect old_device.next_request(1) == sends(1, :get_next, pair.columns, :v1)
+  expect cautious.next_request(1) == sends(1, :get_next, pair.columns)
+}
+
+test "a reply that fails to advance ends the walk for good" {
+  var walk = Walk.new(settings(5), pair)
+  walk.exchange(Response { id: 1, bindings: [number_at([1, 3, 1, 10], 1)] })
+
+  stuck: Oid = each([1, 3, 1, 10], [1, 3, 1, 9], [1, 2])
+  walk.exchange(Response { id: 2, bindings: [number_at(stuck, 2), number_at([1, 3, 2, 10], 3)] })
+  expect walk.next_request(3) == :failed(:not_advancing(Offender { column: 0, oid: stuck }))
+
+  expect walk.receive(Response { id: 3, bindings: [number_at([1, 3, 1, 11], 4)] }.bytes())
+    == :unexpected
+  expect walk.cells() == [[present(1), :unread]] and not walk.table().is_complete
+}
+
+test "a batch has to advance within itself, even after its columns end" {
+  var walk = Walk.new(settings(5), pair)
+  beyond = number_at([1, 3, 5], 1)
+  walk.exchange(Response { id: 1, bindings: [beyond, beyond, number_at([1, 3, 1, 1], 2)] })
+  expect walk.next_request(2) == :failed(:not_advancing(Offender { column: 0, oid: [1, 3, 1, 1] }))
+  expect not walk.table().is_complete
+}
+
+test "a reply with no values, or a get-next's with too few or too many, ends the walk" {
+  (batch_size, count): (i32, Size) = each((5, 0), (1, 0), (1, 1), (1, 3))
+  var walk = Walk.new(settings(batch_size), pair)
+  walk.exchange(Response { id: 1, bindings: List.filled(count, number_at([1, 3, 9], 1)) })
+  expect walk.next_request(2) == :failed(:wrong_count(count))
+}
+
+test "a refusal ends the walk, and names the layout's column" {
+  var walk = Walk.new(settings(5), pair)
+  walk.exchange(Response { id: 1, bindings: [number_at([1, 3, 2, 1], 1)] })
+
+  (index, column): (i32, Size?) = each((1, some(1)), (0, none), (2, none), (-1, none))
+  walk.exchange(Response { id: 2, status: 5, index, bindings: [number_at([1, 3, 2, 1], 1)] })
+  expect walk.next_request(3) == :failed(:refused(Refusal { status: 5, column }))
+  expect walk.cells() == []
+}
+
+test "early, foreign, damaged, repeated and late packets change nothing" {
+  var walk = Walk.new(settings(5), pair)
+  good = Response { id: 1, bindings: [number_at([1, 3, 1, 1], 7)] }
+  expect walk.receive(good.bytes()) == :unexpected
+
+  _ = walk.next_request(1)
+  expect walk.receive(Response { ..good, id: 2 }.bytes()) == :unexpected
+  expect walk.receive(Response { ..good, version: 0 }.bytes()) == :unexpected
+  expect walk.receive(Response { ..good, community: "other" }.bytes()) == :unexpected
+  expect walk.receive(good.bytes()[..20]) == :undecodable(:damaged)
+  expect walk.cells() == []
+
+  expect walk.receive(good.bytes()) == :accepted
+  expect walk.receive(good.bytes()) == :unexpected
+  _ = walk.next_request(2)
+  expect walk.receive(good.bytes()) == :unexpected
+  expect walk.next_request(2) == sends(2, bulk(5), [[1, 3, 1, 1], [1, 3, 2]])
+}
+
+test "a walk that couldn't work isn't started" {
+  expect Walk.new(settings(each(0, -1)), pair) fails :bad_batch_size
+  expect Walk.new(settings(1), Layout { ..pair, key: [] }) fails :no_key
+  expect Walk.new(settings(1), Layout { ..pair, columns: [] }) fails :no_columns
+  expect Walk.new(settings(1), Layout { ..pair, columns: [[1, 3], [1]] }) fails :bad_column(1)
+  expect Walk.new(settings(1), Layout { ..pair, key: [:number, :implied_string] }) succeeds
+  expect Walk.new(settings(1), Layout {
+    ..pair,
+    key: [each(:implied_string, :implied_oid), :number],
+  }) fails :implied_not_last(0)
+}
