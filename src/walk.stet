@@ -28,11 +28,18 @@ pub type Receipt =
 pub data Table { rows: List<Row>, is_complete: Bool }
 
 type BatchSize = i32 where it >= 1
+type Width = Size where it >= 1
+
+// The error statuses that a walk can recover from (RFC 3416, section 3).
+const too_big = 1
+const no_such_name = 2
 
 pub type Walk {
   version: Version,
   community: List<u8>,
+  // Each of these two shrinks when the device says that a reply would be too big.
   batch_size: BatchSize,
+  max_columns: Width,
   grid: Grid,
   awaited_id: i32? = none,
   failure: WalkError? = none,
@@ -51,6 +58,7 @@ export fn Walk.new(settings: Settings, layout: Layout) -> Walk fails SetupError 
     version: settings.version,
     community: settings.community,
     batch_size: if settings.version == :v1 { 1 } else { settings.batch_size },
+    max_columns: layout.columns.size,
     grid: Grid.new(layout.key, layout.columns),
   }
 }
@@ -127,6 +135,7 @@ fn Walk.asked_columns(self) -> List<Size> {
     if not scan.is_finished() { columns.push(column) }
   }
 
+  columns.truncate(@max_columns)
   columns
 }
 
@@ -139,8 +148,18 @@ fn Walk.read_reply(edit self, reply: Reply) fails WalkError {
   proved require @awaited_id is none and @grid.scans.any(scan => not scan.is_finished())
 
   columns = @asked_columns()
+  if reply.error_status == too_big { return @ask_for_less(columns.size) }
+
   if reply.error_status != 0 {
-    fail :refused(Refusal { status: reply.error_status, column: blamed_column(columns, reply) })
+    blamed = blamed_column(columns, reply)
+
+    // This is how version 1 says that nothing follows. In answer to a batch, it wouldn't say how
+    // many values came first, so ending the column there could lose some.
+    if reply.error_status == no_such_name and @operation() is :get_next and blamed is some(column) {
+      return @grid.add(column, Binding { oid: [], answer: :end_of_view })
+    }
+
+    fail :refused(Refusal { status: reply.error_status, column: blamed })
   }
 
   // A batch may be cut short anywhere after its first value, to fit in a datagram.
@@ -150,6 +169,16 @@ fn Walk.read_reply(edit self, reply: Reply) fails WalkError {
   }
 
   deal(edit @grid, columns, reply.bindings)
+}
+
+fn Walk.ask_for_less(edit self, asked_count: Size) fails WalkError {
+  if @batch_size > 1 {
+    @batch_size /= 2
+  } else if asked_count > 1 {
+    @max_columns = asked_count / 2
+  } else {
+    fail :too_big
+  }
 }
 
 fn blamed_column(columns: [Size], reply: Reply) -> Size? {

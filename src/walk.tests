@@ -121,3 +121,33 @@ test "a walk that couldn't work isn't started" {
     key: [each(:implied_string, :implied_oid), :number],
   }) fails :implied_not_last(0)
 }
+
+test "a reply that would be too big shrinks the batch, then the columns, and then fails" {
+  var walk = Walk.new(settings(5), pair)
+  walk.exchange(Response { id: 1, status: 1 })
+  expect walk.next_request(2) == sends(2, bulk(2), pair.columns)
+  walk.exchange(Response { id: 2, status: 1 })
+  expect walk.next_request(3) == sends(3, :get_next, pair.columns)
+  walk.exchange(Response { id: 3, status: 1 })
+  expect walk.next_request(4) == sends(4, :get_next, [[1, 3, 1]])
+
+  // The column that was left out gets its turn.
+  walk.exchange(Response { id: 4, bindings: [number_at([1, 3, 2, 1], 1)] })
+  expect walk.next_request(5) == sends(5, :get_next, [[1, 3, 2]])
+  walk.exchange(Response { id: 5, status: 1 })
+  expect walk.next_request(6) == :failed(:too_big)
+}
+
+test "in version 1, no-such-name ends just the column that it blames" {
+  var walk = Walk.new(settings(1, :v1), pair)
+  echo = pair.columns.map(column => number_at(column, 0))
+  walk.exchange(Response { version: 0, id: 1, status: 2, index: 2, bindings: echo })
+  expect walk.next_request(2) == sends(2, :get_next, [[1, 3, 1]], :v1)
+}
+
+test "no-such-name is an error if it blames no column, or answers a batch" {
+  (batch_size, index, column): (i32, i32, Size?) = each((1, 0, none), (1, 3, none), (5, 1, some(0)))
+  var walk = Walk.new(settings(batch_size), pair)
+  walk.exchange(Response { id: 1, status: 2, index })
+  expect walk.next_request(2) == :failed(:refused(Refusal { status: 2, column }))
+}
