@@ -1,0 +1,137 @@
+// Walks a simulated device, and compares the table with one that's looked up directly in the
+// device's data.
+
+import ../src/ber { Reader }
+import ../src/grid { Row }
+import ../src/helpers { Response, end_of_view_at, number_at }
+import ../src/layout { Layout }
+import ../src/oid { Oid }
+import ../src/scan { Cell }
+import ../src/walk { Settings, Walk }
+
+// With so few numbers, columns often share keys, or parts of keys. As text, they sort differently.
+table Arc | number: u32 {
+  nine    | 9
+  ten     | 10
+  huge    | 4294967295
+}
+
+data Entry { column: Arc, first: Arc, second: Arc, value: i32 }
+
+type Columns = List<Arc> where 1 <= it.size <= 4
+type Count = i32 where 1 <= it <= 7
+
+data Device {
+  entries: List<Entry>,
+  is_v1: Bool,
+  capacity: Count,  // How many values fit in a reply.
+  truncates: Bool,  // Whether it cuts a batch short, or says that it's too big.
+}
+
+fn Entry.name(self) -> Oid { [1, 3, @column.number, @first.number, @second.number] }
+
+// The first of several entries with the same name is the one that counts.
+fn Device.after(self, name: Oid) -> Entry? {
+  @entries.filter(entry => entry.name() > name).min_by(entry => entry.name())
+}
+
+data Question { is_bulk: Bool, id: i32, rounds: Int, names: List<Oid> }
+
+fn read_question(packet: [u8]) -> Question? {
+  var datagram = Reader { rest: packet }
+  var message = Reader { rest: try datagram.content(0x30) }
+  _ = try message.integer()
+  _ = try message.content(0x04)
+  body = try message.element()
+
+  var fields = Reader { rest: body.content }
+  id = i32(try fields.integer())
+  _ = try fields.integer()
+  repetitions = try fields.integer()
+
+  var list = Reader { rest: try fields.content(0x30) }, names = List<Oid>()
+  while list.content(0x30) is some(content) {
+    var binding = Reader { rest: content }
+    names.push(try ber.read_oid(try binding.content(0x06)))
+  }
+
+  is_bulk = body.tag == 0xa5
+  Question { is_bulk, id, rounds: if is_bulk { repetitions } else { 1 }, names }
+}
+
+// Follows RFC 1157, section 4.1.3, and RFC 3416, sections 4.2.2 and 4.2.3.
+fn Device.answer(self, packet: [u8]) -> List<u8> {
+  question = read_question(packet) else panic("the request is malformed")
+  empty = Response { version: if @is_v1 { 0 } else { 1 }, id: question.id }
+
+  var names = question.names, bindings = List<List<u8>>()
+  for _ in 0..question.rounds {
+    for at in 0..names.size {
+      if @after(names[at]) is some(entry) {
+        names[at] = entry.name()
+        bindings.push(number_at(entry.name(), entry.value))
+      } else if @is_v1 {
+        return Response { ..empty, status: 2, index: i32(at + 1) }.bytes()
+      } else {
+        bindings.push(end_of_view_at(names[at]))
+      }
+    }
+  }
+
+  if question.is_bulk and @truncates { bindings.truncate(Int(@capacity)) }
+  if bindings.size > @capacity { return Response { ..empty, status: 1 }.bytes() }
+  Response { ..empty, bindings }.bytes()
+}
+
+fn Device.expected_rows(self, columns: [Arc]) -> List<Row> {
+  var rows = List<Row>()
+  for first in Arc.all {
+    for second in Arc.all {
+      here = @entries.filter(entry => entry.first == first and entry.second == second)
+      cells: List<Cell> = columns.map(column => {
+        entry = here.first_where(each => each.column == column) else return Cell.missing
+        Cell.present(:integer(Int(entry.value)))
+      })
+
+      if cells.all(cell => cell is :missing) { continue }
+      (a, b) = (first.number, second.number)
+      rows.push(Row { index: [a, b], key: [:number(a), :number(b)], cells })
+    }
+  }
+
+  rows
+}
+
+test "a walk gives the device's table, however its replies are cut up or repeated" (
+  device: Device,
+  columns: Columns,
+  batch_size: Count,
+) {
+  expected = device.expected_rows(columns)
+  var poll = Walk.new(
+    Settings {
+      version: if device.is_v1 { :v1 } else { :v2c },
+      community: "public".bytes,
+      batch_size,
+    },
+    Layout { key: [:number, :number], columns: columns.map(column => [1, 3, column.number]) },
+  )
+
+  // Each of 4 columns has at most 9 cells and an end, and a request can shrink 4 times.
+  var earlier = List<List<u8>>()
+  for id in 0..=44 {
+    :send(packet) = poll.next_request(i32(id)) else break
+    for stale in earlier { expect poll.receive(stale) == :unexpected }
+    earlier.push(device.answer(packet))
+    expect poll.receive(earlier[id]) == :accepted
+
+    // Whatever a partial table says is already the truth.
+    for row in poll.table().rows {
+      truth = expected.first_where(each => each.key == row.key) else panic("an invented row")
+      for at, cell in row.cells { expect cell is :unread or cell == truth.cells[at] }
+    }
+  }
+
+  expect poll.next_request(-1) == :complete
+  expect poll.table().is_complete and poll.table().rows == expected
+}
