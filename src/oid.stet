@@ -11,10 +11,14 @@ pub fn is_valid(oid: [u32]) -> Bool {
   oid.size >= 2 and (oid[0] == 2 or (oid[0] < 2 and oid[1] < 40))
 }
 
-// Reads an identifier such as "1.3.6.1", which may begin with a dot.
-export fn parse_oid(text: Str) -> Oid? {
+// Reads an identifier such as "1.3.6.1", which may begin with a dot. It takes bytes, since a
+// call from C would abort on a Str that isn't UTF-8.
+export fn parse_oid(text: [u8]) -> Oid? {
   var oid = List<u32>()
-  for digits in text.trim_prefix(".").split('.') { oid.push(try u32.of(try digits.to_u64())) }
+  for digits in (text.strip_prefix(".") else text).split('.') {
+    oid.push(try u32.of(try digits.to_u64()))
+  }
+
   if is_valid(oid) { oid } else { none }
 }
 

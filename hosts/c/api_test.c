@@ -1,0 +1,140 @@
+// Calls each of the library's functions from C, and frees all that it gets.
+#include <stdio.h>
+#include <stdlib.h>
+#include <string.h>
+#include "racktables.h"
+
+#define EXPECT(condition) \
+  ((condition) ? (void)0 : (fprintf(stderr, "line %d failed: %s\n", __LINE__, #condition), exit(1)))
+
+#define BYTES(literal) ((racktables_Bytes){(const uint8_t *)literal, sizeof literal - 1})
+
+static const racktables_U8List community = {(uint8_t *)"public", 6, 0};
+
+// Compares a text from the library, and frees it.
+static bool says(racktables_Text text, const char *expected) {
+  bool is_same = text.size == strlen(expected) && memcmp(text.data, expected, text.size) == 0;
+  racktables_drop_Text(&text);
+  return is_same;
+}
+
+static void test_identifiers(void) {
+  racktables_U32ListOrNone parsed = racktables_parse_oid(BYTES(".1.3.10"));
+  EXPECT(parsed.is_some);
+  racktables_U32Slice ten = {parsed.value.data, parsed.value.size};
+  EXPECT(says(racktables_format_oid(ten), "1.3.10"));
+  EXPECT(racktables_is_before((racktables_U32Slice){(uint32_t[]){1, 3, 9}, 3}, ten));
+  racktables_drop_U32ListOrNone(&parsed);
+
+  EXPECT(!racktables_parse_oid(BYTES("1.3.\xff")).is_some);
+}
+
+static void test_single_request(void) {
+  racktables_U32List uptime = {(uint32_t[]){1, 3, 6, 1, 2, 1, 1, 3, 0}, 9, 0};
+  racktables_Request request = {
+    .version = racktables_Version_v1,
+    .community = community,
+    .id = 1,
+    .operation = {.kind = racktables_Operation_get},
+    .oids = {&uptime, 1, 0},
+  };
+
+  racktables_Bytes expected = BYTES("\x30\x26\2\1\0\4\6public\xa0\x19\2\1\1\2\1\0\2\1\0"
+                                    "\x30\x0e\x30\x0c\6\x08\x2b\6\1\2\1\1\3\0\5\0");
+  racktables_U8ListOrRequestError packet = racktables_encode_request(&request);
+  EXPECT(packet.kind == racktables_U8ListOrRequestError_ok && packet.ok.size == expected.size);
+  EXPECT(memcmp(packet.ok.data, expected.data, expected.size) == 0);
+  racktables_drop_U8List(&packet.ok);
+
+  racktables_ReplyOrReplyError echo = racktables_decode_reply(expected);
+  EXPECT(echo.kind == racktables_ReplyOrReplyError_failed);
+  EXPECT(says(racktables_ReplyError_message(echo.failed), "the packet isn't a reply"));
+
+  request.operation.kind = racktables_Operation_get_bulk;
+  packet = racktables_encode_request(&request);
+  EXPECT(packet.kind == racktables_U8ListOrRequestError_failed);
+  EXPECT(says(racktables_RequestError_message(&packet.failed), "SNMP v1 has no bulk requests"));
+}
+
+// A reply with id 7, in which 1.3.1.10.0.0.1 is the largest 64-bit counter.
+static const uint8_t reply[] = {
+  0x30, 0x2d, 2, 1, 1, 4, 6, 'p', 'u', 'b', 'l', 'i', 'c', 0xa2, 0x20, 2, 1, 7, 2, 1, 0, 2, 1, 0,
+  0x30, 0x15, 0x30, 0x13, 6, 6, 0x2b, 1, 10, 0, 0, 1,
+  0x46, 9, 0, 0xff, 0xff, 0xff, 0xff, 0xff, 0xff, 0xff, 0xff,
+};
+
+static void test_single_reply(void) {
+  racktables_ReplyOrReplyError decoded = racktables_decode_reply((racktables_Bytes){reply, sizeof reply});
+  EXPECT(decoded.kind == racktables_ReplyOrReplyError_ok);
+  EXPECT(decoded.ok.id == 7 && decoded.ok.bindings.size == 1);
+  racktables_Answer *answer = &decoded.ok.bindings.data[0].answer;
+  EXPECT(answer->kind == racktables_Answer_found && answer->found.kind == racktables_Value_counter64);
+  EXPECT(answer->found.counter64 == UINT64_MAX);
+  racktables_drop_Reply(&decoded.ok);
+}
+
+static racktables_WalkOrSetupError start(int32_t batch_size) {
+  racktables_Settings settings = {racktables_Version_v2c, community, batch_size};
+  racktables_KeyField key = {.kind = racktables_KeyField_ipv4};
+  racktables_U32List columns[] = {{(uint32_t[]){1, 3, 1}, 3, 0}, {(uint32_t[]){1, 3, 2}, 3, 0}};
+  return racktables_Walk_new(&settings, &(racktables_Layout){.key = {&key, 1, 0}, .columns = {columns, 2, 0}});
+}
+
+static uint8_t exchange(racktables_Walk *walk, const uint8_t *packet) {
+  racktables_Step step = racktables_Walk_next_request(walk, 7);
+  EXPECT(step.kind == racktables_Step_send);
+  racktables_drop_Step(&step);
+  return racktables_Walk_receive(walk, (racktables_Bytes){packet, sizeof reply}).kind;
+}
+
+static void test_walk(void) {
+  racktables_WalkOrSetupError made = start(0);
+  EXPECT(made.kind == racktables_WalkOrSetupError_failed);
+  EXPECT(says(racktables_SetupError_message(&made.failed), "the batch size has to be at least 1"));
+
+  made = start(10);
+  EXPECT(made.kind == racktables_WalkOrSetupError_ok);
+  EXPECT(exchange(&made.ok, reply) == racktables_Receipt_accepted);
+  EXPECT(exchange(&made.ok, reply) == racktables_Receipt_accepted);
+
+  racktables_Step step = racktables_Walk_next_request(&made.ok, 8);
+  EXPECT(step.kind == racktables_Step_failed && step.failed.kind == racktables_WalkError_not_advancing);
+  EXPECT(says(racktables_WalkError_message(&step.failed), "column 0 failed to advance at 1.3.1.10.0.0.1"));
+  racktables_drop_Step(&step);
+
+  // A table outlives its walk.
+  racktables_Table table = racktables_Walk_table(&made.ok);
+  racktables_drop_Walk(&made.ok);
+  EXPECT(!table.is_complete && table.rows.size == 1);
+  racktables_Row *row = &table.rows.data[0];
+  EXPECT(says(racktables_format_key_part(&row->key.data[0]), "10.0.0.1"));
+  EXPECT(row->cells.data[0].kind == racktables_Cell_present && row->cells.data[1].kind == racktables_Cell_unread);
+  EXPECT(says(racktables_format_value(&row->cells.data[0].present), "18446744073709551615"));
+  racktables_drop_Table(&table);
+}
+
+// Any call that panicked would abort this program.
+static void test_every_one_byte_change(void) {
+  for (size_t at = 0; at < sizeof reply; at++) {
+    for (int byte = 0; byte < 256; byte++) {
+      uint8_t packet[sizeof reply];
+      memcpy(packet, reply, sizeof reply);
+      packet[at] = (uint8_t)byte;
+
+      racktables_WalkOrSetupError made = start(10);
+      bool is_accepted = exchange(&made.ok, packet) == racktables_Receipt_accepted;
+      racktables_Table table = racktables_Walk_table(&made.ok);
+      EXPECT(is_accepted || table.rows.size == 0);
+      racktables_drop_Table(&table);
+      racktables_drop_Walk(&made.ok);
+    }
+  }
+}
+
+int main(void) {
+  test_identifiers();
+  test_single_request();
+  test_single_reply();
+  test_walk();
+  test_every_one_byte_change();
+}
