@@ -14,3 +14,6 @@ if command -v valgrind >/dev/null; then
 else
   dist/api_test
 fi
+
+compile rackpoll
+python3 -B -m unittest discover -s hosts

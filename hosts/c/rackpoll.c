@@ -1,0 +1,166 @@
+// Reads one table from a device over UDP, and prints it with tabs between its columns. This program
+// keeps the socket and the timer, and the library does the rest.
+#define _POSIX_C_SOURCE 200809L
+#include <errno.h>
+#include <netdb.h>
+#include <poll.h>
+#include <stdio.h>
+#include <string.h>
+#include <sys/socket.h>
+#include <time.h>
+#include <unistd.h>
+#include "racktables.h"
+
+enum { BATCH_SIZE = 20, TRIES = 3, TIMEOUT_MS = 1000 };
+
+// These make lists that the library reads in place, so their capacity is 0.
+#define LIST(type, ...) {(type[]){__VA_ARGS__}, sizeof((type[]){__VA_ARGS__}) / sizeof(type), 0}
+#define KEY(...) LIST(racktables_KeyField, __VA_ARGS__)
+#define COLUMNS(...) LIST(racktables_U32List, __VA_ARGS__)
+#define FIELD(name) {.kind = racktables_KeyField_##name}
+#define OID(...) LIST(uint32_t, __VA_ARGS__)
+
+typedef struct {
+  const char *name, *heading;
+  racktables_Layout layout;
+} Known;
+
+static const Known known_tables[] = {
+  {"ports", "port\tname\tstatus\tbytes in", {
+    .key = KEY(FIELD(number)),
+    .columns = COLUMNS(OID(1, 3, 6, 1, 2, 1, 2, 2, 1, 2),        // ifDescr
+                       OID(1, 3, 6, 1, 2, 1, 2, 2, 1, 8),        // ifOperStatus
+                       OID(1, 3, 6, 1, 2, 1, 31, 1, 1, 1, 6)),   // ifHCInOctets
+  }},
+  {"neighbors", "port\taddress\thardware", {
+    .key = KEY(FIELD(number), FIELD(ipv4)),
+    .columns = COLUMNS(OID(1, 3, 6, 1, 2, 1, 4, 22, 1, 2)),      // ipNetToMediaPhysAddress
+  }},
+  {"power", "line\tvolts\twatts", {
+    .key = KEY(FIELD(number)),
+    .columns = COLUMNS(OID(1, 3, 6, 1, 2, 1, 33, 1, 4, 4, 1, 2),   // upsOutputVoltage
+                       OID(1, 3, 6, 1, 2, 1, 33, 1, 4, 4, 1, 4)),  // upsOutputPower
+  }},
+  {"checks", "check\toutput", {
+    .key = KEY(FIELD(string)),
+    .columns = COLUMNS(OID(1, 3, 6, 1, 4, 1, 8072, 1, 3, 2, 3, 1, 1)),  // nsExtendOutput1Line
+  }},
+};
+
+// Prints a text from the library, and frees it.
+static void put(FILE *out, racktables_Text text, char after) {
+  fprintf(out, "%.*s%c", (int)text.size, text.data, after);
+  racktables_drop_Text(&text);
+}
+
+static void print_table(const racktables_Table *table) {
+  for (size_t r = 0; r < table->rows.size; r++) {
+    const racktables_Row *row = &table->rows.data[r];
+    for (size_t k = 0; k < row->key.size; k++) put(stdout, racktables_format_key_part(&row->key.data[k]), '\t');
+    for (size_t c = 0; c < row->cells.size; c++) {
+      const racktables_Cell *cell = &row->cells.data[c];
+      char after = c + 1 < row->cells.size ? '\t' : '\n';
+      if (cell->kind == racktables_Cell_present) put(stdout, racktables_format_value(&cell->present), after);
+      else printf("%c%c", cell->kind == racktables_Cell_missing ? '-' : '?', after);
+    }
+  }
+}
+
+static int64_t now_ms(void) {
+  struct timespec now;
+  clock_gettime(CLOCK_MONOTONIC, &now);
+  return (int64_t)now.tv_sec * 1000 + now.tv_nsec / 1000000;
+}
+
+// Sends a request until the walk accepts a reply. Returns false, with errno set, if none comes.
+static bool exchange(int device, racktables_Walk *walk, racktables_U8List request) {
+  static uint8_t packet[65536];
+  for (int try = 0; try < TRIES; try++) {
+    if (send(device, request.data, request.size, 0) < 0) return false;
+
+    // Stray packets don't extend the wait.
+    int64_t deadline = now_ms() + TIMEOUT_MS, left;
+    while ((left = deadline - now_ms()) > 0) {
+      int ready = poll(&(struct pollfd){.fd = device, .events = POLLIN}, 1, (int)left);
+      if (ready == 0) break;
+      ssize_t size = ready < 0 ? -1 : recv(device, packet, sizeof packet, 0);
+      if (size < 0) return false;
+
+      racktables_Receipt receipt = racktables_Walk_receive(walk, (racktables_Bytes){packet, (size_t)size});
+      if (receipt.kind == racktables_Receipt_accepted) return true;
+      if (receipt.kind == racktables_Receipt_undecodable) put(stderr, racktables_ReplyError_message(receipt.undecodable), '\n');
+    }
+  }
+
+  errno = ETIMEDOUT;
+  return false;
+}
+
+static void run(int device, racktables_Walk *walk) {
+  static uint32_t last_id;
+  for (bool goes_on = true; goes_on;) {
+    racktables_Step step = racktables_Walk_next_request(walk, (int32_t)(++last_id & INT32_MAX));
+    goes_on = step.kind == racktables_Step_send && exchange(device, walk, step.send);
+    if (step.kind == racktables_Step_send && !goes_on) perror("no reply");
+    if (step.kind == racktables_Step_failed) put(stderr, racktables_WalkError_message(&step.failed), '\n');
+    racktables_drop_Step(&step);
+  }
+}
+
+// Returns a socket that only hears from this device, or else says why not and returns -1.
+static int connect_to(const char *host, const char *port) {
+  struct addrinfo *found;
+  int problem = getaddrinfo(host, port, &(struct addrinfo){.ai_socktype = SOCK_DGRAM}, &found);
+  if (problem) {
+    fprintf(stderr, "%s: %s\n", host, gai_strerror(problem));
+    return -1;
+  }
+
+  int device = socket(found->ai_family, SOCK_DGRAM, 0);
+  if (device < 0 || connect(device, found->ai_addr, found->ai_addrlen) < 0) {
+    perror(host);
+    if (device >= 0) close(device);
+    device = -1;
+  }
+
+  freeaddrinfo(found);
+  return device;
+}
+
+int main(int argc, char **argv) {
+  const Known *known = NULL;
+  for (size_t i = 0; argc == 6 && i < sizeof known_tables / sizeof *known_tables; i++) {
+    if (strcmp(argv[5], known_tables[i].name) == 0) known = &known_tables[i];
+  }
+
+  if (!known || (strcmp(argv[3], "v1") != 0 && strcmp(argv[3], "v2c") != 0)) {
+    fputs("usage: rackpoll HOST PORT v1|v2c COMMUNITY ports|neighbors|power|checks\n", stderr);
+    return 2;
+  }
+
+  int device = connect_to(argv[1], argv[2]);
+  if (device < 0) return 1;
+
+  racktables_Settings settings = {
+    .version = strcmp(argv[3], "v1") == 0 ? racktables_Version_v1 : racktables_Version_v2c,
+    .community = {(uint8_t *)argv[4], strlen(argv[4]), 0},
+    .batch_size = BATCH_SIZE,
+  };
+
+  racktables_WalkOrSetupError walk = racktables_Walk_new(&settings, &known->layout);
+  if (walk.kind == racktables_WalkOrSetupError_failed) {
+    put(stderr, racktables_SetupError_message(&walk.failed), '\n');
+    return 1;
+  }
+
+  run(device, &walk.ok);
+  close(device);
+
+  racktables_Table table = racktables_Walk_table(&walk.ok);
+  puts(known->heading);
+  print_table(&table);
+  int status = table.is_complete ? 0 : 1;
+  racktables_drop_Table(&table);
+  racktables_drop_Walk(&walk.ok);
+  return fflush(stdout) == 0 ? status : 1;
+}

@@ -1,0 +1,90 @@
+"""Runs the built rackpoll against pretend devices, over UDP."""
+import socket
+import subprocess
+import tempfile
+import unittest
+
+from fake_rack import BYTES_IN, NAME, RACK, STATUS, Agent, listen, number, octets
+
+HEADING = "port\tname\tstatus\tbytes in\n"
+PORTS = HEADING + (
+    '1\t"uplink"\t1\t18446744073709551615\n'
+    '2\t"nas"\t2\t-\n'
+    "9\t-\t2\t-\n"
+    '10\t"camera"\t1\t9007199254740993\n'
+)
+
+
+def poll(agent, table, version="v2c", community="public"):
+    """Returns rackpoll's exit status, output and errors."""
+    with listen(0, timeout=0.05) as listener, tempfile.TemporaryFile("w+") as out:
+        command = ["dist/rackpoll", "127.0.0.1", str(listener.getsockname()[1]), version, community, table]
+        with subprocess.Popen(command, stdout=out, stderr=subprocess.PIPE, text=True) as process:
+            while process.poll() is None:
+                try:
+                    agent.answer_one(listener)
+                except socket.timeout:
+                    pass
+            out.seek(0)
+            return process.returncode, out.read(), process.stderr.read()
+
+
+class Rackpoll(unittest.TestCase):
+    def test_gaps_and_large_counters(self):
+        self.assertEqual(poll(Agent(RACK), "ports"), (0, PORTS, ""))
+
+    def test_each_kind_of_key_in_both_versions(self):
+        expected = {
+            "neighbors": "port\taddress\thardware\n1\t192.168.0.9\t0x001b21abcdef\n1\t192.168.0.10\t0x001b21000102\n",
+            "power": "line\tvolts\twatts\n1\t230\t-\n2\t229\t85\n",
+            "checks": 'check\toutput\n"fan"\t"1200 rpm"\n"door"\t"closed"\n',
+        }
+        for table, output in expected.items():
+            for version in "v1", "v2c":
+                self.assertEqual(poll(Agent(RACK), table, version), (0, output, ""))
+
+    def test_a_network_that_loses_and_repeats_packets(self):
+        class Flaky(Agent):
+            sent = None
+
+            def replies(self, request):
+                if self.sent is None:
+                    self.sent = []
+                else:
+                    self.sent += super().replies(request)
+                return self.sent
+
+        self.assertEqual(poll(Flaky(RACK), "power", "v1"), (0, "line\tvolts\twatts\n1\t230\t-\n2\t229\t85\n", ""))
+
+    def test_a_damaged_packet_is_reported_and_passed_over(self):
+        class Noisy(Agent):
+            def replies(self, request):
+                [reply] = super().replies(request)
+                return [reply[:-1], reply]
+
+        self.assertEqual(poll(Noisy(RACK), "ports"), (0, PORTS, "the packet isn't one complete SNMP message\n"))
+
+    def test_a_device_that_is_stuck(self):
+        class Stuck(Agent):
+            def after(self, name, is_v1):
+                return name if name == (*STATUS, 2) else super().after(name, is_v1)
+
+        rows = '1\t"uplink"\t1\t18446744073709551615\n2\t"nas"\t2\t-\n10\t"camera"\t?\t9007199254740993\n'
+        error = "column 1 failed to advance at 1.3.6.1.2.1.2.2.1.8.2\n"
+        self.assertEqual(poll(Stuck(RACK), "ports"), (1, HEADING + rows, error))
+
+    def test_a_device_that_never_answers(self):
+        status, output, errors = poll(Agent(RACK), "ports", community="wrong")
+        self.assertEqual((status, output, errors.split(":")[0]), (1, HEADING, "no reply"))
+
+    def test_a_table_far_larger_than_a_rack_has(self):
+        values, lines = {}, [HEADING]
+        for port in range(1, 50_001):
+            values[(*NAME, port)] = octets(b"p%d" % port)
+            if port % 3:
+                values[(*STATUS, port)] = number(-port)
+            if port % 7 == 0:
+                values[(*BYTES_IN, port)] = number(2**64 - port, 0x46)
+            lines.append(f'{port}\t"p{port}"\t{-port if port % 3 else "-"}\t{"-" if port % 7 else 2**64 - port}\n')
+
+        self.assertTrue(poll(Agent(values), "ports") == (0, "".join(lines), ""))
