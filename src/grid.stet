@@ -42,8 +42,16 @@ pub fn Grid.add(edit self, column: Size, binding: Binding) fails WalkError {
     or (not before.is_at_end_of_view and precedes(before.last, binding.oid))
 
   claim (fails :not_advancing(_)) == not advances
-  claim if fails { identical(self, old self) }
-  claim @fields == old @fields and @scans.size == old @scans.size
+  claim if fails { identical(self, old self) } else { @scans[column].holds(binding) }
+  claim if succeeds {
+    if binding.answer is :end_of_view {
+      @scans[column].is_at_end_of_view
+    } else {
+      @scans[column].last == binding.oid
+    }
+  }
+
+  claim @keeps_cells_of(old self) and @only_gains_from([binding], old self)
   claim every other in 0..@scans.size {
     other == column or identical(@scans[other], (old @scans)[other])
   }
@@ -90,4 +98,15 @@ pub fn Grid.rows(self) -> List<Row> {
     key: @keys[index],
     cells: @scans.map(scan => scan.cell(index)),
   })
+}
+
+pub spec fn Grid.keeps_cells_of(self, earlier: Grid) -> Bool {
+  @fields == earlier.fields
+    and @scans.size == earlier.scans.size
+    and every at, scan in @scans { scan.keeps_cells_of(earlier.scans[at]) }
+}
+
+pub spec fn Grid.only_gains_from(self, bindings: [Binding], earlier: Grid) -> Bool {
+  @scans.size == earlier.scans.size
+    and every at, scan in @scans { scan.only_gains_from(bindings, earlier.scans[at]) }
 }

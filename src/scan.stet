@@ -50,20 +50,9 @@ pub fn Scan.advance(edit self, binding: Binding) {
   proved require @is_advanced_by(binding)
 
   claim @column == old @column
+  claim if binding.answer is :end_of_view { @is_at_end_of_view } else { @last == binding.oid }
 
-  // The value is kept under its own index, and nothing else is added or changed.
-  claim every index: List<u32> {
-    if binding.answer is :found(value) and binding.oid == @column + index {
-      @values.get(index) == value
-    } else {
-      @values.get(index) == (old @values).get(index)
-    }
-  }
-
-  // A cell that has been called present or missing never changes.
-  claim every index: List<u32> {
-    (old self).cell(index) is :unread or @cell(index) == (old self).cell(index)
-  }
+  claim @holds(binding) and @keeps_cells_of(old self) and @only_gains_from([binding], old self)
 
   if binding.answer is :end_of_view {
     @is_at_end_of_view = true
@@ -87,10 +76,49 @@ pub fn Scan.advance(edit self, binding: Binding) {
 }
 
 pub fn Scan.cell(self, index: [u32]) -> Cell {
+  claim (result is :unread) == not @has_passed(index)
+  claim if @values.get(index) is some(value) {
+    result == :present(value)
+  } else {
+    result is not :present(_)
+  }
+
   claim if @is_finished() { result is not :unread } by {
     oid.past_every_cell(@column, index, @last)
   }
 
   if @values.get(index) is some(value) { return :present(value) }
   if @is_at_end_of_view or not is_before(@last, @column + index) { :missing } else { :unread }
+}
+
+// The device has given this cell's identifier or a later one, or has said that none is left.
+pub spec fn Scan.has_passed(self, index: [u32]) -> Bool {
+  @is_at_end_of_view or not precedes(@last, @column + index)
+}
+
+// A cell that has been called present or missing never changes.
+pub spec fn Scan.keeps_cells_of(self, earlier: Scan) -> Bool {
+  @column == earlier.column and every index: List<u32> {
+    if earlier.has_passed(index) {
+      @has_passed(index) and @values.get(index) == earlier.values.get(index)
+    }
+  }
+}
+
+// The binding's value is in its cell, unless it has no value for this column.
+pub spec fn Scan.holds(self, binding: Binding) -> Bool {
+  if binding.answer is :found(value) and binding.oid.starts_with(@column) {
+    @values.get(binding.oid[@column.size..]) == value
+  } else {
+    true
+  }
+}
+
+// Each value that's new came in one of the bindings, under exactly its cell's identifier.
+pub spec fn Scan.only_gains_from(self, bindings: [Binding], earlier: Scan) -> Bool {
+  every index, value in @values {
+    earlier.values.get(index) == value or any binding in bindings {
+      binding.oid == @column + index and binding.answer == :found(value)
+    }
+  }
 }

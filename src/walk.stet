@@ -5,6 +5,7 @@ must not panic
 import ./failure { Refusal, WalkError }
 import ./grid { Grid, Row }
 import ./layout { Layout, SetupError }
+import ./oid { precedes }
 import ./protocol { Version }
 import ./reply { Binding, Reply, ReplyError, decode_reply }
 import ./request { Bulk, Operation, Request }
@@ -49,8 +50,20 @@ pub type Walk {
   }
   // An error ends a walk for good.
   claim every pub method { old @failure is none or identical(self, old self) }
+  claim every pub method { @grid.keeps_cells_of(old @grid) }
 
 export fn Walk.new(settings: Settings, layout: Layout) -> Walk fails SetupError {
+  claim if succeeds {
+    result.grid.fields == layout.key
+      and result.grid.scans.map(scan => scan.column) == layout.columns
+  }
+
+  claim if succeeds {
+    every scan in result.grid.scans {
+      scan.values.is_empty() and scan.last == scan.column and not scan.is_at_end_of_view
+    }
+  }
+
   layout.check()
   if settings.batch_size < 1 { fail :bad_batch_size }
 
@@ -90,8 +103,29 @@ export fn Walk.next_request(edit self, id: i32) -> Step {
 
 // Reads one datagram from the device. If it's accepted, call `next_request`.
 export fn Walk.receive(edit self, packet: [u8]) -> Receipt {
+  claim terminates
   claim result is :accepted or identical(self, old self)
   claim if result is :accepted { old @awaited_id is not none and @awaited_id is none }
+
+  claim if decode_reply(packet) fails _ { result is :undecodable(_) }
+  claim if decode_reply(packet) returns reply {
+    (result is :accepted)
+      == (old @awaited_id == reply.id
+        and reply.version == old @version
+        and reply.community == old @community)
+  }
+
+  claim if decode_reply(packet) returns reply { @grid.only_gains_from(reply.bindings, old @grid) }
+
+  // Unless it ends the walk with an error, a reply advanced everywhere, and all its values are
+  // kept.
+  claim if decode_reply(packet) returns reply and (old self).asked_columns() returns columns {
+    if result is :accepted and reply.error_status == 0 and @failure is none {
+      reply.bindings.size > 0
+        and all_advance(old @grid, columns, reply.bindings)
+        and holds_all(@grid, columns, reply.bindings)
+    }
+  }
 
   reply = decode_reply(packet) catch problem { return :undecodable(problem) }
   if @awaited_id != reply.id or reply.version != @version or reply.community != @community {
@@ -106,6 +140,7 @@ export fn Walk.receive(edit self, packet: [u8]) -> Receipt {
 // Returns a copy of what has been read so far. After an error, that's all that came before it.
 export fn Walk.table(self) -> Table {
   claim result.rows == @grid.rows()
+  claim @failure is none or not result.is_complete
   claim if result.is_complete {
     every row in result.rows {
       every cell in row.cells { cell is not :unread }
@@ -126,10 +161,18 @@ fn Walk.asked_columns(self) -> List<Size> {
     column < @grid.scans.size and not @grid.scans[column].is_finished()
   }
 
+  claim every a, column in result {
+    every b in 0..a { result[b] < column }
+  }
+
   claim result.is_empty() == @grid.scans.all(scan => scan.is_finished())
 
   var columns = List<Size>()
   for column, scan in @grid.scans {
+    invariant every a, kept in columns {
+      kept < column and every b in 0..a { columns[b] < kept }
+    }
+
     invariant columns.is_empty() == @grid.scans[..column].all(earlier => earlier.is_finished())
 
     if not scan.is_finished() { columns.push(column) }
@@ -188,6 +231,47 @@ fn blamed_column(columns: [Size], reply: Reply) -> Size? {
 // A reply has a binding for each of the request's columns in turn, and then starts over.
 fn deal(edit grid: Grid, columns: [Size], bindings: [Binding]) fails WalkError {
   proved require columns.size > 0, every column in columns { column < grid.scans.size }
+  proved require every a, column in columns {
+    every b in 0..a { columns[b] < column }
+  }
 
-  for at, binding in bindings { grid.add(columns[at % columns.size], binding) }
+  claim grid.keeps_cells_of(old grid) and grid.only_gains_from(bindings, old grid)
+  claim if succeeds { holds_all(grid, columns, bindings) }
+  claim if succeeds { all_advance(old grid, columns, bindings) }
+
+  for at, binding in bindings {
+    invariant grid.keeps_cells_of(old grid) and grid.only_gains_from(bindings, old grid)
+    invariant holds_all(grid, columns, bindings[..at])
+    invariant all_advance(old grid, columns, bindings[..at])
+    invariant every next in at..at + columns.size {
+      scan = grid.scans[columns[next % columns.size]]
+      scan.is_at_end_of_view or scan.last == previous(old grid, columns, bindings, next)
+    }
+
+    grid.add(columns[at % columns.size], binding)
+  }
+}
+
+// Each binding's value is in the column that it was given for.
+spec fn holds_all(grid: Grid, columns: [Size], bindings: [Binding]) -> Bool {
+  require columns.size > 0, every column in columns { column < grid.scans.size }
+
+  every at, binding in bindings { grid.scans[columns[at % columns.size]].holds(binding) }
+}
+
+spec fn all_advance(grid: Grid, columns: [Size], bindings: [Binding]) -> Bool {
+  require columns.size > 0, every column in columns { column < grid.scans.size }
+
+  every at, binding in bindings {
+    binding.answer is :end_of_view or precedes(previous(grid, columns, bindings, at), binding.oid)
+  }
+}
+
+// What a binding has to come after: the identifier that was asked about, or the one a round
+// earlier.
+spec fn previous(grid: Grid, columns: [Size], bindings: [Binding], at: Int) -> [u32] {
+  require 0 <= at < bindings.size + columns.size
+  require columns.size > 0, every column in columns { column < grid.scans.size }
+
+  if at < columns.size { grid.scans[columns[at]].last } else { bindings[at - columns.size].oid }
 }
