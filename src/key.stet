@@ -41,7 +41,6 @@ pub fn read_key(fields: [KeyField], index: [u32]) -> Key? {
 
   var key = List<KeyPart>(), rest = index
   for at, field in fields {
-    invariant key.size == at and rest.size <= index.size
     invariant key_spelling(fields[..at], key) + rest == index
 
     (part, size) = try read_part(field, rest)

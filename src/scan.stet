@@ -59,11 +59,12 @@ pub fn Scan.advance(edit self, binding: Binding) {
     return
   }
 
+  // Whatever the last identifier had passed, a later one has passed too.
   proof oid.order_is_transitive(@column, @last, binding.oid)
   prove every index: List<u32> {
     if not precedes(@last, @column + index) { not precedes(binding.oid, @column + index) }
   } by {
-    oid.order_is_transitive(@column + index, @last, binding.oid)
+    oid.order_is_transitive(@column + index, @last, binding.oid)  // cell <= last < binding
   }
 
   proof oid.order_is_strict(binding.oid, binding.oid)
@@ -84,6 +85,7 @@ pub fn Scan.cell(self, index: [u32]) -> Cell {
   }
 
   claim if @is_finished() { result is not :unread } by {
+    // A finished scan's last identifier lies beyond the column.
     oid.past_every_cell(@column, index, @last)
   }
 

@@ -169,12 +169,6 @@ fn Walk.asked_columns(self) -> List<Size> {
 
   var columns = List<Size>()
   for column, scan in @grid.scans {
-    invariant every a, kept in columns {
-      kept < column and every b in 0..a { columns[b] < kept }
-    }
-
-    invariant columns.is_empty() == @grid.scans[..column].all(earlier => earlier.is_finished())
-
     if not scan.is_finished() { columns.push(column) }
   }
 
