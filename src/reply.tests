@@ -59,3 +59,7 @@ test "other messages are told apart from damage" {
   expect decode_reply(hex(refusal.replace("020100", "020103"))) fails :unsupported_version
   expect decode_reply(hex(refusal.replace("a214", each("a014", "a714")))) fails :not_a_reply
 }
+
+test "a message that lacks a part is refused" {
+  expect decode_reply(hex(each("3000", "3003 020101", "3005 020101 0400"))) fails :damaged
+}
