@@ -13,3 +13,16 @@
 5. A row's key is exactly what its identifier spells, with nothing dropped or guessed.
 6. A late, repeated, foreign or damaged packet never changes a table.
 7. No packet can crash the daemon.
+
+## Other rules
+- A value of an unknown type, or one that doesn't fit its type, is returned as `unreadable` with its raw bytes, and the walk goes on.
+- An index that doesn't fit the key fields ends the walk with `bad_key`.
+- After an error, the table has all that came before the offending identifier, even in the same reply. If the device was out of order, a cell that it skipped shows as missing.
+- A row exists only if some column has a value for it. A NULL is a value, while no-such-object and no-such-instance leave a gap.
+- Rows are in the order of their indexes, so a shorter `string` key comes before a longer one.
+- A reply with no values ends the walk with an error. So does a reply to a get-next that hasn't exactly one for each column asked. A batch may be cut short anywhere after its first value.
+- On "too big", a walk halves its batch down to 1, then halves the columns in a request down to 1, and then fails.
+- Version 1, and a batch size of 1, ask with get-next, where "no such name" ends the column that it blames. Any other error status ends the walk.
+- Version 1 can't carry 64-bit counters, so devices skip them and those cells are missing.
+- Padded lengths and numbers are accepted, as is an unsigned number without its leading zero. Bytes left over in a packet make it damaged.
+- The library only reads: it has no set requests or traps.
