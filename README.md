@@ -54,5 +54,5 @@ For single values such as uptime, use `encode_request` and `decode_reply`, and m
 
 ## What's only tested
 - The packet format: what a request's bytes say, and how a reply is split into identifiers and values. Samples from another encoder check both.
-- That a sound device's walk finishes with the right table: every well-formed key is accepted, the right requests are made, and the device's error statuses are handled. Generated devices are compared with a direct lookup.
+- That a sound device's walk finishes with the right table: every well-formed key is accepted, the right requests are made, each column ends where it should, and the device's error statuses are handled. Generated devices are compared with a direct lookup.
 - Printing, the C interface (with Valgrind, where it's installed) and rackpoll, over UDP with lost, repeated and damaged packets. None of it has met a real device yet.

@@ -50,7 +50,8 @@ pub fn Scan.advance(edit self, binding: Binding) {
   proved require @is_advanced_by(binding)
 
   claim @column == old @column
-  claim if binding.answer is :end_of_view { @is_at_end_of_view } else { @last == binding.oid }
+  claim @is_at_end_of_view == (binding.answer is :end_of_view)
+  claim @last == if binding.answer is :end_of_view { old @last } else { binding.oid }
 
   claim @holds(binding) and @keeps_cells_of(old self) and @only_gains_from([binding], old self)
 

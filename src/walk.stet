@@ -50,9 +50,14 @@ pub type Walk {
   }
   // An error ends a walk for good.
   claim every pub method { old @failure is none or identical(self, old self) }
+  claim every pub method { @version == old @version and @community == old @community }
   claim every pub method { @grid.keeps_cells_of(old @grid) }
 
 export fn Walk.new(settings: Settings, layout: Layout) -> Walk fails SetupError {
+  claim if succeeds {
+    result.version == settings.version and result.community == settings.community
+  }
+
   claim if succeeds {
     result.grid.fields == layout.key
       and result.grid.scans.map(scan => scan.column) == layout.columns
