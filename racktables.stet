@@ -1,12 +1,280 @@
 // Writes SNMP polling requests, and reads batches of replies into tables. The caller keeps the
 // sockets and the timers.
 //
-// C gets each `export fn` in these modules and in those that they import. Start with src/walk.stet.
+// This file walks a table: it says what to ask for next, and reads each reply into the grid. C also
+// gets each `export fn` in src/.
 
 must not panic
 
-import ./src/oid
-import ./src/reply
-import ./src/request
-import ./src/value
-import ./src/walk
+import ./src/failure { Refusal, WalkError }
+import ./src/grid { Grid, Row }
+import ./src/layout { Layout, SetupError }
+import ./src/oid { precedes }
+import ./src/protocol { Version }
+import ./src/reply { Binding, Reply, ReplyError, decode_reply }
+import ./src/request { Bulk, Operation, Request }
+
+pub data Settings {
+  version: Version,
+  community: List<u8>,
+  // How many values to ask for from each column at once. Version 1 always asks for one.
+  batch_size: i32,
+}
+
+pub type Step = send(List<u8>) | complete | failed(WalkError)
+
+// Only an accepted packet changes a walk. After any other, go on waiting.
+pub type Receipt =
+  | accepted
+  | unexpected  // It's a reply, but not the one that the walk is waiting for.
+  | undecodable(ReplyError)
+
+// A table is complete once every column has been read to its end with no error.
+pub data Table { rows: List<Row>, is_complete: Bool }
+
+type BatchSize = i32 where it >= 1
+type Width = Size where it >= 1
+
+// The error statuses that a walk can recover from (RFC 3416, section 3).
+const too_big = 1
+const no_such_name = 2
+
+pub type Walk {
+  version: Version,
+  community: List<u8>,
+  // Each of these two shrinks when the device says that a reply would be too big.
+  batch_size: BatchSize,
+  max_columns: Width,
+  grid: Grid,
+  awaited_id: i32? = none,
+  failure: WalkError? = none,
+}
+  claim if @awaited_id is not none {
+    @failure is none and @grid.scans.any(scan => not scan.is_finished())
+  }
+  // An error ends a walk for good.
+  claim every pub method { old @failure is none or identical(self, old self) }
+  claim every pub method { @version == old @version and @community == old @community }
+  claim every pub method { @grid.keeps_cells_of(old @grid) }
+
+export fn Walk.new(settings: Settings, layout: Layout) -> Walk fails SetupError {
+  claim if succeeds {
+    result.version == settings.version and result.community == settings.community
+  }
+
+  claim if succeeds {
+    result.grid.fields == layout.key
+      and result.grid.scans.map(scan => scan.column) == layout.columns
+  }
+
+  claim if succeeds {
+    every scan in result.grid.scans {
+      scan.values.is_empty() and scan.last == scan.column and not scan.is_at_end_of_view
+    }
+  }
+
+  layout.check()
+  if settings.batch_size < 1 { fail :bad_batch_size }
+
+  Walk {
+    version: settings.version,
+    community: settings.community,
+    batch_size: if settings.version == :v1 { 1 } else { settings.batch_size },
+    max_columns: layout.columns.size,
+    grid: Grid.new(layout.key, layout.columns),
+  }
+}
+
+// Returns the datagram to send, or else how the walk ended. From then on, only a reply with this id
+// is accepted.
+//
+// Give each request a new id, from one counter for all of your walks, so that a late reply can't be
+// taken for the answer to another request. After a timeout, send the same datagram again.
+export fn Walk.next_request(edit self, id: i32) -> Step {
+  claim identical(@grid, old @grid) and @failure == old @failure
+  claim if @failure is some(failure) { result == :failed(failure) }
+  claim (result is :complete) == (@failure is none and @grid.scans.all(scan => scan.is_finished()))
+  claim if result is :send(_) { @awaited_id == id }
+
+  if @failure is some(failure) { return :failed(failure) }
+  if @is_complete() { return :complete }
+
+  @awaited_id = id
+  oids = @asked_columns().map(column => @grid.scans[column].last)
+  :send(request.encode_valid(Request {
+    version: @version,
+    community: @community,
+    id,
+    operation: @operation(),
+    oids,
+  }))
+}
+
+// Reads one datagram from the device. If it's accepted, call `next_request`.
+export fn Walk.receive(edit self, packet: [u8]) -> Receipt {
+  claim terminates
+  claim result is :accepted or identical(self, old self)
+  claim if result is :accepted { old @awaited_id is not none and @awaited_id is none }
+
+  claim if decode_reply(packet) fails _ { result is :undecodable(_) }
+  claim if decode_reply(packet) returns reply {
+    (result is :accepted)
+      == (old @awaited_id == reply.id
+        and reply.version == old @version
+        and reply.community == old @community)
+  }
+
+  claim if decode_reply(packet) returns reply { @grid.only_gains_from(reply.bindings, old @grid) }
+
+  // Unless it ends the walk with an error, a reply advanced everywhere, and all its values are
+  // kept.
+  claim if decode_reply(packet) returns reply and (old self).asked_columns() returns columns {
+    if result is :accepted and reply.error_status == 0 and @failure is none {
+      reply.bindings.size > 0
+        and all_advance(old @grid, columns, reply.bindings)
+        and holds_all(@grid, columns, reply.bindings)
+    }
+  }
+
+  reply = decode_reply(packet) catch problem { return :undecodable(problem) }
+  if @awaited_id != reply.id or reply.version != @version or reply.community != @community {
+    return :unexpected
+  }
+
+  @awaited_id = none
+  @read_reply(reply) catch failure { @failure = failure }
+  :accepted
+}
+
+// Returns a copy of what has been read so far. After an error, that's all that came before it.
+export fn Walk.table(self) -> Table {
+  claim result.rows == @grid.rows()
+  claim @failure is none or not result.is_complete
+  claim if result.is_complete {
+    every row in result.rows {
+      every cell in row.cells { cell is not :unread }
+    }
+  }
+
+  Table { rows: @grid.rows(), is_complete: @is_complete() }
+}
+
+fn Walk.is_complete(self) -> Bool {
+  @failure is none and @grid.scans.all(scan => scan.is_finished())
+}
+
+// Returns the columns that a request asks about, in its order. They only change when a reply is
+// accepted, so they're also the ones that the awaited reply is about.
+fn Walk.asked_columns(self) -> List<Size> {
+  claim every column in result {
+    column < @grid.scans.size and not @grid.scans[column].is_finished()
+  }
+
+  claim every a, column in result {
+    every b in 0..a { result[b] < column }
+  }
+
+  claim result.is_empty() == @grid.scans.all(scan => scan.is_finished())
+
+  var columns = List<Size>()
+  for column, scan in @grid.scans {
+    if not scan.is_finished() { columns.push(column) }
+  }
+
+  columns.truncate(@max_columns)
+  columns
+}
+
+fn Walk.operation(self) -> Operation {
+  if @batch_size == 1 { return :get_next }
+  :get_bulk(Bulk { non_repeaters: 0, max_repetitions: @batch_size })
+}
+
+fn Walk.read_reply(edit self, reply: Reply) fails WalkError {
+  proved require @awaited_id is none and @grid.scans.any(scan => not scan.is_finished())
+
+  columns = @asked_columns()
+  if reply.error_status == too_big { return @ask_for_less(columns.size) }
+
+  if reply.error_status != 0 {
+    blamed = blamed_column(columns, reply)
+
+    // This is how version 1 says that nothing follows. In answer to a batch, it wouldn't say how
+    // many values came first, so ending the column there could lose some.
+    if reply.error_status == no_such_name and @operation() is :get_next and blamed is some(column) {
+      return @grid.add(column, Binding { oid: [], answer: :end_of_view })
+    }
+
+    fail :refused(Refusal { status: reply.error_status, column: blamed })
+  }
+
+  // A batch may be cut short anywhere after its first value, to fit in a datagram.
+  count = reply.bindings.size
+  if count == 0 or (@operation() is :get_next and count != columns.size) {
+    fail :wrong_count(count)
+  }
+
+  deal(edit @grid, columns, reply.bindings)
+}
+
+fn Walk.ask_for_less(edit self, asked_count: Size) fails WalkError {
+  if @batch_size > 1 {
+    @batch_size /= 2
+  } else if asked_count > 1 {
+    @max_columns = asked_count / 2
+  } else {
+    fail :too_big
+  }
+}
+
+fn blamed_column(columns: [Size], reply: Reply) -> Size? {
+  if reply.error_index >= 1 { columns.get(reply.error_index - 1) } else { none }
+}
+
+// A reply has a binding for each of the request's columns in turn, and then starts over.
+fn deal(edit grid: Grid, columns: [Size], bindings: [Binding]) fails WalkError {
+  proved require columns.size > 0, every column in columns { column < grid.scans.size }
+  proved require every a, column in columns {
+    every b in 0..a { columns[b] < column }
+  }
+
+  claim grid.keeps_cells_of(old grid) and grid.only_gains_from(bindings, old grid)
+  claim if succeeds { holds_all(grid, columns, bindings) }
+  claim if succeeds { all_advance(old grid, columns, bindings) }
+
+  for at, binding in bindings {
+    invariant grid.keeps_cells_of(old grid) and grid.only_gains_from(bindings, old grid)
+    invariant holds_all(grid, columns, bindings[..at])
+    invariant all_advance(old grid, columns, bindings[..at])
+    invariant every next in at..at + columns.size {
+      scan = grid.scans[columns[next % columns.size]]
+      scan.is_at_end_of_view or scan.last == previous(old grid, columns, bindings, next)
+    }
+
+    grid.add(columns[at % columns.size], binding)
+  }
+}
+
+// Each binding's value is in the column that it was given for.
+spec fn holds_all(grid: Grid, columns: [Size], bindings: [Binding]) -> Bool {
+  require columns.size > 0, every column in columns { column < grid.scans.size }
+
+  every at, binding in bindings { grid.scans[columns[at % columns.size]].holds(binding) }
+}
+
+spec fn all_advance(grid: Grid, columns: [Size], bindings: [Binding]) -> Bool {
+  require columns.size > 0, every column in columns { column < grid.scans.size }
+
+  every at, binding in bindings {
+    binding.answer is :end_of_view or precedes(previous(grid, columns, bindings, at), binding.oid)
+  }
+}
+
+// What a binding has to come after: the identifier that was asked about, or the one a round
+// earlier.
+spec fn previous(grid: Grid, columns: [Size], bindings: [Binding], at: Int) -> [u32] {
+  require 0 <= at < bindings.size + columns.size
+  require columns.size > 0, every column in columns { column < grid.scans.size }
+
+  if at < columns.size { grid.scans[columns[at]].last } else { bindings[at - columns.size].oid }
+}

@@ -1,13 +1,13 @@
 // Walks a simulated device, and compares the table with one that's looked up directly in the
 // device's data.
 
+import ../racktables { Settings, Walk }
 import ../src/ber { Reader }
 import ../src/grid { Row }
 import ../src/helpers { Response, end_of_view_at, number_at }
 import ../src/layout { Layout }
 import ../src/oid { Oid }
 import ../src/scan { Cell }
-import ../src/walk { Settings, Walk }
 
 // With so few numbers, columns often share keys, or parts of keys. As text, they sort differently.
 table Arc | number: u32 {

@@ -1,7 +1,7 @@
-import ./failure { Offender }
-import ./helpers { Response, end_of_view_at, number_at }
-import ./oid { Oid }
-import ./scan { Cell }
+import ./src/failure { Offender }
+import ./src/helpers { Response, end_of_view_at, number_at }
+import ./src/oid { Oid }
+import ./src/scan { Cell }
 
 const pair = Layout { key: [:number], columns: [[1, 3, 1], [1, 3, 2]] }
 
