@@ -138,11 +138,67 @@ test "a reply that would be too big shrinks the batch, then the columns, and the
   expect walk.next_request(6) == :failed(:too_big)
 }
 
-test "in version 1, no-such-name ends just the column that it blames" {
-  var walk = Walk.new(settings(1, :v1), pair)
+test "the columns in a request are halved, and not cut straight to one" {
+  columns: List<Oid> = [[1, 3, 1], [1, 3, 2], [1, 3, 3], [1, 3, 4], [1, 3, 5]]
+  var walk = Walk.new(settings(1), Layout { ..pair, columns })
+  for count in [5, 2, 1] {
+    expect walk.next_request(1) == sends(1, :get_next, columns[..count])
+    walk.exchange(Response { id: 2, status: 1 })
+  }
+
+  expect walk.next_request(3) == :failed(:too_big)
+}
+
+test "after a get-next in either version, no-such-name ends just the column that it blames" {
+  version = each(Version.all)
+  var walk = Walk.new(settings(1, version), pair)
   echo = pair.columns.map(column => number_at(column, 0))
-  walk.exchange(Response { version: 0, id: 1, status: 2, index: 2, bindings: echo })
-  expect walk.next_request(2) == sends(2, :get_next, [[1, 3, 1]], :v1)
+  walk.exchange(Response {
+    version: i32(version.number),
+    id: 1,
+    status: 2,
+    index: 2,
+    bindings: echo,
+  })
+
+  expect walk.next_request(2) == sends(2, :get_next, [[1, 3, 1]], version)
+  expect walk.cells() == []
+}
+
+test "any other error status ends the walk, and neither ends a column nor fills a cell" {
+  (version, batch_size): (Version, i32) = each((:v1, 1), (:v2c, 1), (:v2c, 5))
+  status: i32 = each(-2147483648, -2, -1, 3, 4, 5, 6, 13, 16, 18, 19, 256, 257, 258)
+  var walk = Walk.new(settings(batch_size, version), pair)
+  first = Response {
+    version: i32(version.number),
+    id: 1,
+    bindings: [number_at([1, 3, 1, 1], 1), number_at([1, 3, 2, 2], 2)],
+  }
+
+  walk.exchange(first)
+
+  // With a status of 0, these values would be accepted.
+  later = [number_at([1, 3, 1, 3], 3), number_at([1, 3, 2, 3], 4)]
+  walk.exchange(Response { ..first, id: 2, status, index: 1, bindings: later })
+  expect walk.next_request(3) == :failed(:refused(Refusal { status, column: 0 }))
+  expect walk.cells() == [[present(1), :missing], [:unread, present(2)]]
+  expect not walk.table().is_complete
+}
+
+test "an error names the layout's column, and keeps the values before it in the reply" {
+  var walk = Walk.new(settings(5), Layout { ..pair, columns: [[1, 3, 0]] + pair.columns })
+  walk.exchange(Response { id: 1, bindings: [end_of_view_at([1, 3, 0])] })
+
+  // The first column has ended, so the request's second column is the layout's third.
+  (oid, failure): (Oid, WalkError) = each(
+    ([1, 3, 2, 1, 1], :bad_key(Offender { column: 2, oid: [1, 3, 2, 1, 1] })),
+    ([1, 3, 2], :not_advancing(Offender { column: 2, oid: [1, 3, 2] })),
+  )
+
+  bindings = [number_at([1, 3, 1, 1], 1), number_at(oid, 2), number_at([1, 3, 1, 2], 3)]
+  walk.exchange(Response { id: 2, bindings })
+  expect walk.next_request(3) == :failed(failure)
+  expect walk.cells() == [[:missing, present(1), :unread]]
 }
 
 test "no-such-name is an error if it blames no column, or answers a batch" {
