@@ -10,7 +10,9 @@ pub fn number_at(name: Oid, number: i32) -> List<u8> { binding(name, ber.integer
 
 pub fn end_of_view_at(name: Oid) -> List<u8> { binding(name, [0x82, 0]) }
 
-fn binding(name: Oid, value: [u8]) -> List<u8> { ber.element(0x30, ber.identifier(name) + value) }
+pub fn binding(name: Oid, value: [u8]) -> List<u8> {
+  ber.element(0x30, ber.identifier(name) + value)
+}
 
 // A reply as a device would send it.
 pub data Response {

@@ -1,4 +1,5 @@
 import ./helpers { hex }
+import ./value { RawValue }
 
 // Another library, pyasn1, encoded these two.
 const batch = "3062 020101 04067075626c6963 a255 02021234 020100 020100 3049"
@@ -62,4 +63,38 @@ test "other messages are told apart from damage" {
 
 test "a message that lacks a part is refused" {
   expect decode_reply(hex(each("3000", "3003 020101", "3005 020101 0400"))) fails :damaged
+}
+
+test "a part with any other tag is refused" {
+  // Where these begin: the message, version, community, id, status, index, list, binding and name.
+  at = each(0, 2, 5, 15, 18, 21, 24, 26, 28)
+  for change in 1..=255 {
+    var packet = hex(refusal)
+    packet[at] ^= u8(change)
+    expect decode_reply(packet) fails :damaged
+  }
+}
+
+// Returns the answer in a reply that has one binding, with this value.
+fn answer_to(tag: u8, content: [u8]) -> Answer {
+  bindings = [helpers.binding([1, 3], ber.element(tag, content))]
+  decode_reply(helpers.Response { id: 1, bindings }.bytes()).bindings[0].answer
+}
+
+test "of all the tags, only three stand for no value" {
+  for number in 0..=255 {
+    tag = u8(number)
+    if tag & 0x1f == 0x1f { continue }  // Such a tag goes on into a second byte.
+
+    expect answer_to(tag, []) == match tag {
+      0x04 => :found(:octets([]))
+      0x05 => :found(:null)
+      0x06 => :found(:oid([]))
+      0x44 => :found(:opaque([]))
+      0x80 => :no_such_object
+      0x81 => :no_such_instance
+      0x82 => :end_of_view
+      else => :found(:unreadable(RawValue { tag, content: [] }))
+    }
+  }
 }

@@ -24,6 +24,12 @@ test "each kind of request is encoded" {
       + hex("300d06092b06010201020201020500 300e060a2b060102011f010101060500")
 }
 
+test "a bulk request carries both of its counts" {
+  expect encoded(:v2c, 7, bulk(1, 3), [[1, 3, 1], [1, 3, 2]])
+    == hex("3028 020101 04067075626c6963 a51b 020107 020101 020103 3010")
+      + hex("3006 06022b01 0500  3006 06022b02 0500")
+}
+
 test "a request that a device would misread is refused" {
   expect encoded(:v2c, 1, :get, [[1, 3], []]) fails :bad_oid(1)
   expect encoded(:v2c, 1, :get, [[1, 40]]) fails :bad_oid(0)

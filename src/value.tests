@@ -52,3 +52,11 @@ test format_value {
 test "any value is printed as plain ASCII" (value: Value) {
   expect format_value(value).bytes.all(byte => byte is ' '..='~')
 }
+
+test "only the bytes from space to tilde are quoted" {
+  expect format_octets([0x20, 0x7e]) == `" ~"`
+  expect format_octets(['a', 0x7f]) == "0x617f"
+  for byte in 0..=255 {
+    expect format_octets([u8(byte)]).starts_with("0x") == (byte < 0x20 or byte > 0x7e)
+  }
+}
