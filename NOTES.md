@@ -15,7 +15,7 @@
 7. No packet can crash the daemon.
 
 ## Other rules
-- A value of an unknown type, or one that doesn't fit its type, is returned as `unreadable` with its raw bytes, and the walk goes on.
+- A value of an unknown type, or one that doesn't fit its type, is returned as `unreadable` with its raw bytes, and the walk goes on. So is a no-such-object, no-such-instance or end of view that has content.
 - An index that doesn't fit the key fields ends the walk with `bad_key`.
 - After an error, the table has all that came before the offending identifier, even in the same reply. If the device was out of order, a cell that it skipped shows as missing.
 - A row exists only if some column has a value for it. A NULL is a value, while no-such-object and no-such-instance leave a gap.

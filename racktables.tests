@@ -110,6 +110,13 @@ test "early, foreign, damaged, repeated and late packets change nothing" {
   expect walk.next_request(2) == sends(2, bulk(5), [[1, 3, 1, 1], [1, 3, 2]])
 }
 
+test "a value with the tag of an end of view doesn't cut its column short" {
+  var walk = Walk.new(settings(5), Layout { ..pair, columns: [[1, 3, 1]] })
+  walk.exchange(Response { id: 1, bindings: [helpers.binding([1, 3, 1, 1], [0x82, 1, 5])] })
+  expect walk.next_request(2) == sends(2, bulk(5), [[1, 3, 1, 1]])
+  expect walk.cells() is [[:present(:unreadable(_))]]
+}
+
 test "a walk that couldn't work isn't started" {
   expect Walk.new(settings(each(0, -1)), pair) fails :bad_batch_size
   expect Walk.new(settings(1), Layout { ..pair, key: [] }) fails :no_key

@@ -72,11 +72,13 @@ fn read_binding(content: [u8]) -> Binding? {
   if pair.rest.is_empty() { Binding { oid, answer } } else { none }
 }
 
+// The three answers that aren't values have no content (RFC 3416, section 3). One that has some may
+// be a value with a damaged tag, and taking it for an end of view would cut its column short.
 fn read_answer(element: Element) -> Answer {
-  match element.tag {
-    0x80 => :no_such_object
-    0x81 => :no_such_instance
-    0x82 => :end_of_view
+  match (element.tag, element.content.size) {
+    (0x80, 0) => :no_such_object
+    (0x81, 0) => :no_such_instance
+    (0x82, 0) => :end_of_view
     else => :found(read_value(element))
   }
 }

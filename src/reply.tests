@@ -98,3 +98,9 @@ test "of all the tags, only three stand for no value" {
     }
   }
 }
+
+// One flipped bit turns the integer 02 01 05 into 82 01 05.
+test "an answer that has content isn't taken for a gap or an end" {
+  tag: u8 = each(0x80, 0x81, 0x82)
+  expect answer_to(tag, [5]) == :found(:unreadable(RawValue { tag, content: [5] }))
+}
