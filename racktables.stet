@@ -136,6 +136,29 @@ export fn Walk.receive(edit self, packet: [u8]) -> Receipt {
     }
   }
 
+  // A column only moves on, or ends, where the device says so.
+  claim if decode_reply(packet) returns reply and (old self).asked_columns() returns columns {
+    if result is :accepted and reply.error_status == 0 {
+      only_moves_by(@grid, old @grid, columns, reply.bindings)
+    }
+  }
+
+  // The next request resumes where this reply stopped.
+  claim if decode_reply(packet) returns reply and (old self).asked_columns() returns columns {
+    if result is :accepted and reply.error_status == 0 and @failure is none {
+      stops_after(@grid, old @grid, columns, reply.bindings)
+    }
+  }
+
+  // An error status never fills a cell, and only "no such name" ends a column.
+  claim if decode_reply(packet) returns reply and (old self).asked_columns() returns columns {
+    if result is :accepted and reply.error_status != 0 { @obeys_status(old self, columns, reply) }
+  }
+
+  claim if decode_reply(packet) returns reply and reply.error_status != 1 {
+    @batch_size == old @batch_size and @max_columns == old @max_columns
+  }
+
   reply = decode_reply(packet) catch problem { return :undecodable(problem) }
   if @awaited_id != reply.id or reply.version != @version or reply.community != @community {
     return :unexpected
@@ -241,17 +264,80 @@ fn deal(edit grid: Grid, columns: [Size], bindings: [Binding]) fails WalkError {
   claim grid.keeps_cells_of(old grid) and grid.only_gains_from(bindings, old grid)
   claim if succeeds { holds_all(grid, columns, bindings) }
   claim if succeeds { all_advance(old grid, columns, bindings) }
+  claim only_moves_by(grid, old grid, columns, bindings)
+  claim if succeeds { stops_after(grid, old grid, columns, bindings) }
 
   for at, binding in bindings {
     invariant grid.keeps_cells_of(old grid) and grid.only_gains_from(bindings, old grid)
     invariant holds_all(grid, columns, bindings[..at])
     invariant all_advance(old grid, columns, bindings[..at])
-    invariant every next in at..at + columns.size {
-      scan = grid.scans[columns[next % columns.size]]
-      scan.is_at_end_of_view or scan.last == previous(old grid, columns, bindings, next)
-    }
+    invariant only_moves_by(grid, old grid, columns, bindings)
+    invariant stops_after(grid, old grid, columns, bindings[..at])
 
     grid.add(columns[at % columns.size], binding)
+  }
+}
+
+// What a walk does about an error status. The numbers are written out again, from RFC 3416.
+spec fn Walk.obeys_status(self, earlier: Walk, columns: [Size], reply: Reply) -> Bool {
+  blamed = columns.get(reply.error_index - 1)
+
+  if reply.error_status == 2 and earlier.batch_size == 1 and blamed is some(column) {
+    return @failure is none and ends_only(@grid, earlier.grid, column)
+  }
+
+  identical(@grid, earlier.grid)
+    and if reply.error_status != 1 {
+      @failure is some(:refused(refusal))
+        and refusal.status == reply.error_status
+        and refusal.column == blamed
+    } else if earlier.batch_size > 1 {
+      @failure is none
+        and @batch_size == earlier.batch_size / 2
+        and @max_columns == earlier.max_columns
+    } else if columns.size > 1 {
+      @failure is none and @batch_size == 1 and @max_columns == columns.size / 2
+    } else {
+      @failure == :too_big
+    }
+}
+
+// This column has ended, and no column has a new value.
+spec fn ends_only(grid: Grid, earlier: Grid, ended: Size) -> Bool {
+  grid.scans.size == earlier.scans.size and every column, scan in grid.scans {
+    before = earlier.scans[column]
+    scan.last == before.last
+      and scan.values == before.values
+      and scan.is_at_end_of_view == (before.is_at_end_of_view or column == ended)
+  }
+}
+
+// A column has only moved to an identifier that was given for it, and has only reached the end of
+// the view if that was given for it.
+spec fn only_moves_by(grid: Grid, earlier: Grid, columns: [Size], bindings: [Binding]) -> Bool {
+  require columns.size > 0
+
+  grid.scans.size == earlier.scans.size and every column, scan in grid.scans {
+    before = earlier.scans[column]
+    (scan.last == before.last or any at, binding in bindings {
+      columns[at % columns.size] == column
+        and binding.answer is not :end_of_view
+        and binding.oid == scan.last
+    })
+      and (scan.is_at_end_of_view == before.is_at_end_of_view or any at, binding in bindings {
+        columns[at % columns.size] == column and binding.answer is :end_of_view
+      })
+  }
+}
+
+// Each column that was asked about has ended, or stands at the last identifier given for it.
+spec fn stops_after(grid: Grid, earlier: Grid, columns: [Size], bindings: [Binding]) -> Bool {
+  require columns.size > 0, grid.scans.size == earlier.scans.size
+  require every column in columns { column < grid.scans.size }
+
+  every next in bindings.size..bindings.size + columns.size {
+    scan = grid.scans[columns[next % columns.size]]
+    scan.is_at_end_of_view or scan.last == previous(earlier, columns, bindings, next)
   }
 }
 

@@ -43,11 +43,16 @@ pub fn Grid.add(edit self, column: Size, binding: Binding) fails WalkError {
 
   claim (fails :not_advancing(_)) == not advances
   claim if fails { identical(self, old self) } else { @scans[column].holds(binding) }
+  claim if fails :not_advancing(offender) | :bad_key(offender) {
+    offender.column == column and offender.oid == binding.oid
+  }
+
   claim if succeeds {
+    scan = @scans[column]
     if binding.answer is :end_of_view {
-      @scans[column].is_at_end_of_view
+      scan.is_at_end_of_view and scan.last == before.last and scan.values == before.values
     } else {
-      @scans[column].last == binding.oid
+      not scan.is_at_end_of_view and scan.last == binding.oid
     }
   }
 

@@ -108,12 +108,12 @@ pub spec fn Scan.keeps_cells_of(self, earlier: Scan) -> Bool {
   }
 }
 
-// The binding's value is in its cell, unless it has no value for this column.
+// The binding has taken effect: its value for this column is in its cell, or its end is the scan's.
 pub spec fn Scan.holds(self, binding: Binding) -> Bool {
   if binding.answer is :found(value) and binding.oid.starts_with(@column) {
     @values.get(binding.oid[@column.size..]) == value
   } else {
-    true
+    binding.answer is not :end_of_view or @is_at_end_of_view
   }
 }
 
