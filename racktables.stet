@@ -150,6 +150,20 @@ export fn Walk.receive(edit self, packet: [u8]) -> Receipt {
     }
   }
 
+  // A reply of values only ends the walk with an error that says what's wrong with it.
+  claim if decode_reply(packet) returns reply and (old self).asked_columns() returns columns {
+    if result is :accepted and reply.error_status == 0 {
+      count = reply.bindings.size
+      if count == 0 or (old @batch_size == 1 and count != columns.size) {
+        @failure is some(:wrong_count(named)) and named == count
+      } else if @failure is some(failure) {
+        is_at_fault(failure, old @grid, columns, reply.bindings)
+      } else {
+        true
+      }
+    }
+  }
+
   // An error status never fills a cell, and only "no such name" ends a column.
   claim if decode_reply(packet) returns reply and (old self).asked_columns() returns columns {
     if result is :accepted and reply.error_status != 0 { @obeys_status(old self, columns, reply) }
@@ -266,6 +280,7 @@ fn deal(edit grid: Grid, columns: [Size], bindings: [Binding]) fails WalkError {
   claim if succeeds { all_advance(old grid, columns, bindings) }
   claim only_moves_by(grid, old grid, columns, bindings)
   claim if succeeds { stops_after(grid, old grid, columns, bindings) }
+  claim if fails failure { is_at_fault(failure, old grid, columns, bindings) }
 
   for at, binding in bindings {
     invariant grid.keeps_cells_of(old grid) and grid.only_gains_from(bindings, old grid)
@@ -273,6 +288,10 @@ fn deal(edit grid: Grid, columns: [Size], bindings: [Binding]) fails WalkError {
     invariant all_advance(old grid, columns, bindings[..at])
     invariant only_moves_by(grid, old grid, columns, bindings)
     invariant stops_after(grid, old grid, columns, bindings[..at])
+    invariant every next in at..at + columns.size {
+      column = columns[next % columns.size]
+      grid.scans[column].is_at_end_of_view == has_ended_before(old grid, columns, bindings, next)
+    }
 
     grid.add(columns[at % columns.size], binding)
   }
@@ -353,6 +372,36 @@ spec fn all_advance(grid: Grid, columns: [Size], bindings: [Binding]) -> Bool {
 
   every at, binding in bindings {
     binding.answer is :end_of_view or precedes(previous(grid, columns, bindings, at), binding.oid)
+  }
+}
+
+// The error names one of the bindings and its column, and is true of that binding.
+spec fn is_at_fault(failure: WalkError, grid: Grid, columns: [Size], bindings: [Binding]) -> Bool {
+  require columns.size > 0, every column in columns { column < grid.scans.size }
+
+  :not_advancing(offender) | :bad_key(offender) = failure else return false
+  any at, binding in bindings {
+    offender.column == columns[at % columns.size]
+      and offender.oid == binding.oid
+      and if failure is :bad_key(_) {
+        grid.has_bad_key(offender.column, binding)
+      } else {
+        binding.answer is not :end_of_view
+          and (has_ended_before(grid, columns, bindings, at)
+            or not precedes(previous(grid, columns, bindings, at), binding.oid))
+      }
+  }
+}
+
+// The device had already reached the end of the view in this binding's column.
+spec fn has_ended_before(grid: Grid, columns: [Size], bindings: [Binding], at: Int) -> Bool {
+  require 0 <= at < bindings.size + columns.size
+  require columns.size > 0, every column in columns { column < grid.scans.size }
+
+  if at < columns.size {
+    grid.scans[columns[at]].is_at_end_of_view
+  } else {
+    bindings[at - columns.size].answer is :end_of_view
   }
 }
 

@@ -23,6 +23,9 @@ pub type Grid {
   claim every scan in @scans {
     every index, _ in scan.values { @keys.has(index) }
   }
+  claim every index, _ in @keys {
+    any scan in @scans { scan.values.has(index) }
+  }
 
 pub fn Grid.new(fields: [KeyField], columns: [Oid]) -> Grid {
   proved require every column in columns { oid.is_valid(column) }
@@ -42,6 +45,10 @@ pub fn Grid.add(edit self, column: Size, binding: Binding) fails WalkError {
     or (not before.is_at_end_of_view and precedes(before.last, binding.oid))
 
   claim (fails :not_advancing(_)) == not advances
+  claim if fails failure and advances {
+    failure is :bad_key(_) and (old self).has_bad_key(column, binding)
+  }
+
   claim if fails { identical(self, old self) } else { @scans[column].holds(binding) }
   claim if fails :not_advancing(offender) | :bad_key(offender) {
     offender.column == column and offender.oid == binding.oid
@@ -91,6 +98,11 @@ pub fn Grid.rows(self) -> List<Row> {
     }
   }
 
+  // No row is made up.
+  claim every row in result {
+    any cell in row.cells { cell is :present(_) }
+  }
+
   claim every at in 1..result.size { precedes(result[at - 1].index, result[at].index) }
 
   indexes = @keys.keys().sorted()
@@ -103,6 +115,16 @@ pub fn Grid.rows(self) -> List<Row> {
     key: @keys[index],
     cells: @scans.map(scan => scan.cell(index)),
   })
+}
+
+// The binding has a value for this column, under an index that the key fields don't fit.
+pub spec fn Grid.has_bad_key(self, column: Size, binding: Binding) -> Bool {
+  require column < @scans.size
+
+  prefix = @scans[column].column
+  binding.answer is :found(_)
+    and binding.oid.starts_with(prefix)
+    and read_key(@fields, binding.oid[prefix.size..]) is none
 }
 
 pub spec fn Grid.keeps_cells_of(self, earlier: Grid) -> Bool {
