@@ -6,6 +6,7 @@
 must not panic
 
 import ./oid { Oid }
+import ./wire
 
 pub const integer_tag: u8 = 0x02
 pub const octets_tag: u8 = 0x04
@@ -24,6 +25,14 @@ pub data Reader { rest: [u8] }
 // Returns the next element, or none unless all of it is there.
 pub fn Reader.element(edit self) -> Element? {
   claim if result is not none { @rest.size < old @rest.size }
+  claim if wire.split(old @rest) is some(first) {
+    result is some(found)
+      and found.tag == first.tag
+      and found.content == first.content
+      and @rest == first.rest
+  } else {
+    result is none
+  }
 
   [tag, first, ..] = @rest else return none
 
@@ -74,18 +83,40 @@ pub fn read_unsigned(content: [u8]) -> u64? {
 
 // Reads a number in two's complement. Returns none if there are no bytes, or if it isn't an Int.
 pub fn read_signed(content: [u8]) -> Int? {
+  claim if wire.signed(content) is some(exact) and -(1 << 63) <= exact < 1 << 63 {
+    result is some(number) and number == exact
+  } else {
+    result is none
+  }
+
   var number = Int(i8.wrap(try content.first()))
-  for byte in content[1..] { number = try number.checked_mul(256)?.checked_add(Int(byte)) }
+  for at, byte in content[1..] {
+    invariant wire.signed(content[..at + 1]) is some(exact) and number == exact
+
+    proof signed_grows(content, at + 2)
+    number = try number.checked_mul(256)?.checked_add(Int(byte))
+  }
+
   number
 }
 
 // Each number has seven bits in a byte, whose high bit says that more follow. The first one holds
 // the identifier's first two numbers, x and y, as 40x + y.
 pub fn read_oid(content: [u8]) -> Oid? {
+  claim if wire.identifier(content) is some(exact) {
+    result is some(numbers) and numbers == exact
+  } else {
+    result is none
+  }
+
   if content.last() is some(byte) and byte >= 0x80 { return none }
 
   var numbers = List<u32>(), packed = 0
-  for byte in content {
+  for at, byte in content {
+    invariant packed == wire.open_field(content[..at]) and packed <= max_u32 + 80
+    invariant numbers.map(number => Int(number)) == wire.unpacked(wire.fields(content[..at]))
+
+    proof fields_stay(content, at + 1)
     packed = packed * 128 + Int(byte & 0x7f)
     if packed > max_u32 + 80 { return none }
     if byte >= 0x80 { continue }
@@ -142,4 +173,29 @@ fn put_base128(edit out: List<u8>, number: Int) {
   }
 
   out.push(u8(number & 0x7f))
+}
+
+// More bytes only take a number further from zero.
+proof fn signed_grows(content: [u8], size: Int) {
+  require 1 <= size <= content.size
+
+  claim wire.signed(content[..size]) is some(start)
+    and wire.signed(content) is some(whole)
+    and if start >= 0 { whole >= start } else { whole <= start }
+
+  if size < content.size { signed_grows(content[..content.size - 1], size) }
+}
+
+// More bytes leave the whole fields alone, and only make an open one larger.
+proof fn fields_stay(content: [u8], size: Int) {
+  require 0 <= size <= content.size
+
+  spec start = wire.fields(content[..size])
+  spec whole = wire.fields(content)
+
+  claim start.is_prefix_of(whole)
+  claim wire.open_field(content[..size])
+    <= if whole.size > start.size { whole[start.size] } else { wire.open_field(content) }
+
+  if size < content.size { fields_stay(content[..content.size - 1], size) }
 }

@@ -1,0 +1,54 @@
+// What the bytes of a packet mean (X.690, section 8). This is only for claims. It shares nothing
+// with the code that reads and writes packets, not even a constant, so one slip can't change both.
+
+// An element at the start of some bytes, and the bytes after it.
+pub spec data Split { tag: u8, content: [u8], rest: [u8] }
+
+// A length below 0x80 is one byte. Otherwise that byte counts the bytes that hold the length. SNMP
+// forbids a tag of several bytes, and a length that's left open (RFC 3417, section 8).
+pub spec fn split(bytes: [u8]) -> Split? {
+  claim if result is some(first) { first.content.size + first.rest.size + 2 <= bytes.size }
+
+  if bytes.size < 2 or bytes[0] % 32 == 31 or bytes[1] == 128 { return none }
+  start = if bytes[1] < 128 { 2 } else { 2 + bytes[1] - 128 }
+  if start > bytes.size { return none }
+  end = start + if bytes[1] < 128 { Int(bytes[1]) } else { big_endian(bytes[2..start]) }
+  if end > bytes.size { return none }
+  Split { tag: bytes[0], content: bytes[start..end], rest: bytes[end..] }
+}
+
+// An integer's content is in two's complement.
+pub spec fn signed(content: [u8]) -> Int? {
+  if content.size == 0 { return none }
+  big_endian(content) - if content[0] >= 128 { pow256(content.size) } else { 0 }
+}
+
+// An identifier's content is a row of fields, and the first holds two numbers, x and y, as 40x + y.
+// SNMP limits each number to 32 bits (RFC 2578, section 3.5).
+pub spec fn identifier(content: [u8]) -> [u32]? {
+  if content.size > 0 and content[content.size - 1] >= 128 { return none }
+  numbers = unpacked(fields(content))
+  if any number in numbers { number < 0 or number >= 1 << 32 } { return none }
+  numbers.map(number => u32.wrap(number))
+}
+
+pub spec fn unpacked(packed: [Int]) -> [Int] {
+  if packed.size == 0 { return [] }
+  root = if packed[0] < 40 { 0 } else if packed[0] < 80 { 1 } else { 2 }
+  [root, packed[0] - 40 * root] + packed[1..]
+}
+
+// A field is a number in base 128, whose digits have their high bit set, except for the last.
+pub spec fn fields(bytes: [u8]) -> [Int] {
+  last = bytes.last() else return []
+  before = bytes[..bytes.size - 1]
+  if last >= 128 { fields(before) } else { fields(before) + [open_field(before) * 128 + last] }
+}
+
+// The number in the digits at the end that don't yet make a whole field.
+pub spec fn open_field(bytes: [u8]) -> Int {
+  claim result >= 0
+
+  last = bytes.last() else return 0
+  if last >= 128 { open_field(bytes[..bytes.size - 1]) * 128 + last - 128 } else { 0 }
+}
