@@ -5,6 +5,7 @@ must not panic
 import codec
 import ./ber { Element }
 import ./oid { Oid, format_oid }
+import ./wire
 
 pub type Value =
   | integer(Int)
@@ -24,6 +25,8 @@ pub type Value =
 pub data RawValue { tag: u8, content: List<u8> }
 
 pub fn read_value(element: Element) -> Value {
+  claim result.is_spelled_by(element.tag, element.content)
+
   // Large counters keep every digit.
   spec exact = big_endian(element.content)
   spec has_digits = element.content.size > 0
@@ -75,5 +78,35 @@ pub fn format_octets(bytes: [u8]) -> Text {
     "\"{codec.escape_bytes(bytes)}\""
   } else {
     "0x{codec.hex(bytes)}"
+  }
+}
+
+// The value is the one that an element with this tag and content stands for.
+pub spec fn Value.is_spelled_by(self, tag: u8, content: [u8]) -> Bool {
+  fits_type(tag, content) == (self is not :unreadable(_)) and match self {
+    :integer(number) => tag == 0x02 and wire.signed(content) is some(exact) and number == exact
+    :octets(bytes) => tag == 0x04 and bytes == content
+    :null => tag == 0x05
+    :oid(numbers) => tag == 0x06 and wire.identifier(content) is some(exact) and numbers == exact
+    :ipv4(bytes) => tag == 0x40 and bytes[..] == content
+    :counter32(number) => tag == 0x41 and number == big_endian(content)
+    :gauge32(number) => tag == 0x42 and number == big_endian(content)
+    :time_ticks(number) => tag == 0x43 and number == big_endian(content)
+    :opaque(bytes) => tag == 0x44 and bytes == content
+    :counter64(number) => tag == 0x46 and number == big_endian(content)
+    :unreadable(raw) => raw.tag == tag and raw.content == content
+  }
+}
+
+spec fn fits_type(tag: u8, content: [u8]) -> Bool {
+  match tag {
+    0x02 => wire.signed(content) is some(number) and -(1 << 63) <= number < 1 << 63
+    0x04 | 0x44 => true
+    0x05 => content.size == 0
+    0x06 => wire.identifier(content) is not none
+    0x40 => content.size == 4
+    0x41..=0x43 => content.size > 0 and big_endian(content) < 1 << 32
+    0x46 => content.size > 0 and big_endian(content) < 1 << 64
+    else => false
   }
 }

@@ -1,5 +1,63 @@
-// What the bytes of a packet mean (X.690, section 8). This is only for claims. It shares nothing
-// with the code that reads and writes packets, not even a constant, so one slip can't change both.
+// What the bytes of a packet mean (X.690, section 8, and RFC 3416, section 3). This is only for
+// claims. It shares nothing with the code that reads and writes packets, not even a constant, so
+// one slip can't change both.
+
+// Requests and replies have the same parts.
+pub spec data Message {
+  version: Int,
+  community: [u8],
+  kind: u8,
+  id: Int,
+  status: Int,  // In a bulk request, this is the count of non-repeaters,
+  index: Int,   // and this is the most repetitions.
+  pairs: [Pair],
+}
+
+// An identifier, and the tag and content of its value.
+pub spec data Pair { name: [u32], tag: u8, content: [u8] }
+
+// Returns none unless the packet is exactly one message, with nothing left over at any depth.
+pub spec fn message(packet: [u8]) -> Message? {
+  whole = try tagged(0x30, packet)
+  version = try tagged(0x02, whole.content)
+  community = try tagged(0x04, version.rest)
+  body = try split(community.rest)
+  id = try tagged(0x02, body.content)
+  status = try tagged(0x02, id.rest)
+  index = try tagged(0x02, status.rest)
+  list = try tagged(0x30, index.rest)
+  if whole.rest.size > 0 or body.rest.size > 0 or list.rest.size > 0 { return none }
+
+  Message {
+    version: try signed(version.content),
+    community: community.content,
+    kind: body.tag,
+    id: try signed(id.content),
+    status: try signed(status.content),
+    index: try signed(index.content),
+    pairs: try pairs(list.content),
+  }
+}
+
+pub spec fn pairs(bytes: [u8]) -> [Pair]? {
+  decreases bytes.size
+
+  if bytes.size == 0 { return [] }
+  first = try tagged(0x30, bytes)
+  [try pair(first.content)] + try pairs(first.rest)
+}
+
+pub spec fn pair(content: [u8]) -> Pair? {
+  name = try tagged(0x06, content)
+  value = try split(name.rest)
+  if value.rest.size > 0 { return none }
+  Pair { name: try identifier(name.content), tag: value.tag, content: value.content }
+}
+
+pub spec fn tagged(tag: u8, bytes: [u8]) -> Split? {
+  first = try split(bytes)
+  if first.tag == tag { first } else { none }
+}
 
 // An element at the start of some bytes, and the bytes after it.
 pub spec data Split { tag: u8, content: [u8], rest: [u8] }
