@@ -136,15 +136,21 @@ pub fn read_oid(content: [u8]) -> Oid? {
 
 // Returns an element, with its length in the shortest form.
 pub fn element(tag: u8, content: [u8]) -> List<u8> {
+  claim if tag % 32 != 31 { wire.is_element(result, tag, content) }
+
   if content.size < 0x80 { return concat([[tag, u8(content.size)], content]) }
 
   length = u64(content.size).be_bytes()
   padding = length.skip(0, "\0")
+  prove big_endian(length) == content.size
+  proof zeros_add_nothing(length, padding)
   concat([[tag, u8(0x88 - padding)], length[padding..], content])
 }
 
 // Returns an integer element, in the fewest bytes that keep its sign.
 pub fn integer(number: i32) -> List<u8> {
+  claim wire.is_integer(result, number)
+
   size = match number {
     -0x80..=0x7f => 1
     -0x8000..=0x7fff => 2
@@ -159,16 +165,31 @@ pub fn integer(number: i32) -> List<u8> {
 pub fn identifier(numbers: [u32]) -> List<u8> {
   proved require oid.is_valid(numbers)
 
+  claim wire.is_identifier(result, numbers)
+
   var content = List<u8>()
   put_base128(edit content, 40 * Int(numbers[0]) + Int(numbers[1]))
-  for number in numbers[2..] { put_base128(edit content, Int(number)) }
+  for at, number in numbers[2..] {
+    invariant content.size > 0 and content[content.size - 1] < 128
+    invariant wire.unpacked(wire.fields(content)) == numbers[..at + 2].map(each => Int(each))
+
+    put_base128(edit content, Int(number))
+  }
+
   element(oid_tag, content)
 }
 
 fn put_base128(edit out: List<u8>, number: Int) {
   proved require 0 <= number < 1 << 35
+  proved require out.size == 0 or out[out.size - 1] < 128
 
-  for shift in [28, 21, 14, 7] {
+  claim out.size > 0 and out[out.size - 1] < 128
+  claim wire.fields(out) == wire.fields(old out) + [number]
+
+  for at, shift in [28, 21, 14, 7] {
+    invariant wire.fields(out) == wire.fields(old out)
+    invariant wire.open_field(out) == number >> (35 - 7 * at)
+
     if number >> shift > 0 { out.push(u8((number >> shift) & 0x7f) | 0x80) }
   }
 
@@ -198,4 +219,12 @@ proof fn fields_stay(content: [u8], size: Int) {
     <= if whole.size > start.size { whole[start.size] } else { wire.open_field(content) }
 
   if size < content.size { fields_stay(content[..content.size - 1], size) }
+}
+
+proof fn zeros_add_nothing(bytes: [u8], count: Int) {
+  require 0 <= count <= bytes.size, every at in 0..count { bytes[at] == 0 }
+
+  claim big_endian(bytes[count..]) == big_endian(bytes)
+
+  if count < bytes.size { zeros_add_nothing(bytes[..bytes.size - 1], count) }
 }

@@ -75,10 +75,23 @@ pub spec fn split(bytes: [u8]) -> Split? {
   Split { tag: bytes[0], content: bytes[start..end], rest: bytes[end..] }
 }
 
+// The bytes are one element, with this tag and content.
+pub spec fn is_element(bytes: [u8], tag: u8, content: [u8]) -> Bool {
+  split(bytes) == Split { tag, content, rest: [] }
+}
+
 // An integer's content is in two's complement.
 pub spec fn signed(content: [u8]) -> Int? {
   if content.size == 0 { return none }
   big_endian(content) - if content[0] >= 128 { pow256(content.size) } else { 0 }
+}
+
+pub spec fn is_integer(bytes: [u8], number: Int) -> Bool {
+  tagged(0x02, bytes) is some(only) and only.rest.size == 0 and signed(only.content) == number
+}
+
+pub spec fn is_identifier(bytes: [u8], numbers: [u32]) -> Bool {
+  tagged(0x06, bytes) is some(only) and only.rest.size == 0 and identifier(only.content) == numbers
 }
 
 // An identifier's content is a row of fields, and the first holds two numbers, x and y, as 40x + y.
