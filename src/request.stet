@@ -5,6 +5,7 @@ must not panic
 import ./ber
 import ./oid { Oid }
 import ./protocol { Version }
+import ./wire
 
 pub data Request {
   version: Version,
@@ -35,6 +36,9 @@ export fn RequestError.message(self) -> Text {
 
 // Returns the datagram to send.
 export fn encode_request(request: Request) -> List<u8> fails RequestError {
+  claim succeeds == request.is_valid()
+  claim if succeeds { request.is_spelled_by(result) }
+
   if request.oids.find_where(name => not oid.is_valid(name)) is some(position) {
     fail :bad_oid(position)
   }
@@ -51,9 +55,15 @@ export fn encode_request(request: Request) -> List<u8> fails RequestError {
 pub fn encode_valid(request: Request) -> List<u8> {
   proved require every name in request.oids { oid.is_valid(name) }
 
+  claim request.is_spelled_by(result)
+
   var bindings = List<u8>()
-  for name in request.oids {
-    bindings += ber.element(ber.sequence_tag, ber.identifier(name) + ber.element(ber.null_tag, []))
+  for at, name in request.oids {
+    invariant wire.pairs(bindings) is some(pairs) and asks_about(pairs, request.oids[..at])
+
+    pair = ber.element(ber.sequence_tag, ber.identifier(name) + ber.element(ber.null_tag, []))
+    proof wire.pairs_join(bindings, pair)
+    bindings += pair
   }
 
   // Only a bulk request uses the two fields in which a reply reports its error.
@@ -74,4 +84,38 @@ pub fn encode_valid(request: Request) -> List<u8> {
     + ber.element(tag, body)
 
   ber.element(ber.sequence_tag, message)
+}
+
+// A device would read the request as it's meant.
+pub spec fn Request.is_valid(self) -> Bool {
+  (every name in @oids { oid.is_valid(name) })
+    and if @operation is :get_bulk(bulk) {
+      @version is :v2c and bulk.non_repeaters >= 0 and bulk.max_repetitions >= 0
+    } else {
+      true
+    }
+}
+
+// The packet is one whole message, which says all of this request and nothing else.
+pub spec fn Request.is_spelled_by(self, packet: [u8]) -> Bool {
+  sent = wire.message(packet) else return false
+
+  sent.version == (if @version is :v1 { 0 } else { 1 })
+    and sent.community == @community
+    and sent.id == @id
+    and asks_about(sent.pairs, @oids)
+    and match @operation {
+      :get => sent.kind == 0xa0 and sent.status == 0 and sent.index == 0
+      :get_next => sent.kind == 0xa1 and sent.status == 0 and sent.index == 0
+      :get_bulk(bulk) => sent.kind == 0xa5
+        and sent.status == bulk.non_repeaters
+        and sent.index == bulk.max_repetitions
+    }
+}
+
+// The pairs are these identifiers, in order, each with a NULL for its value.
+spec fn asks_about(pairs: [wire.Pair], oids: [Oid]) -> Bool {
+  pairs.size == oids.size and every at, pair in pairs {
+    pair.name == oids[at] and pair.tag == 0x05 and pair.content.size == 0
+  }
 }

@@ -123,3 +123,22 @@ pub spec fn open_field(bytes: [u8]) -> Int {
   last = bytes.last() else return 0
   if last >= 128 { open_field(bytes[..bytes.size - 1]) * 128 + last - 128 } else { 0 }
 }
+
+// The bytes after an element don't change how it's read.
+pub proof fn split_join(bytes: [u8], later: [u8]) {
+  about split(bytes + later)
+
+  claim if split(bytes) is some(first) {
+    split(bytes + later) == Split { ..first, rest: first.rest + later }
+  }
+}
+
+pub proof fn pairs_join(bytes: [u8], later: [u8]) {
+  decreases bytes.size
+
+  claim if pairs(bytes) is some(start) and pairs(later) is some(end) {
+    pairs(bytes + later) == start + end
+  }
+
+  if split(bytes) is some(first) { pairs_join(first.rest, later) }
+}
