@@ -52,6 +52,7 @@ pub type Walk {
   claim if @awaited_id is not none {
     @failure is none and @grid.scans.any(scan => not scan.is_finished())
   }
+  claim if @version is :v1 { @batch_size == 1 }
   // An error ends a walk for good.
   claim every pub method { old @failure is none or identical(self, old self) }
   claim every pub method { @version == old @version and @community == old @community }
@@ -71,6 +72,13 @@ export fn Walk.new(settings: Settings, layout: Layout) -> Walk fails SetupError 
     every scan in result.grid.scans {
       scan.values.is_empty() and scan.last == scan.column and not scan.is_at_end_of_view
     }
+  }
+
+  claim if succeeds {
+    result.batch_size == (if settings.version is :v1 { 1 } else { settings.batch_size })
+      and result.max_columns == layout.columns.size
+      and result.awaited_id is none
+      and result.failure is none
   }
 
   layout.check()
@@ -95,6 +103,22 @@ export fn Walk.next_request(edit self, id: i32) -> Step {
   claim if @failure is some(failure) { result == :failed(failure) }
   claim (result is :complete) == (@failure is none and @grid.scans.all(scan => scan.is_finished()))
   claim if result is :send(_) { @awaited_id == id }
+  claim @batch_size == old @batch_size and @max_columns == old @max_columns
+
+  // The datagram asks for what follows the last identifier in each of the asked columns.
+  claim if result is :send(packet) and @asked_columns() returns columns {
+    Request {
+      version: @version,
+      community: @community,
+      id,
+      operation: if @batch_size == 1 {
+        :get_next
+      } else {
+        :get_bulk(Bulk { non_repeaters: 0, max_repetitions: @batch_size })
+      },
+      oids: columns.map(column => @grid.scans[column].last),
+    }.is_spelled_by(packet)
+  }
 
   if @failure is some(failure) { return :failed(failure) }
   if @is_complete() { return :complete }
@@ -186,7 +210,7 @@ export fn Walk.receive(edit self, packet: [u8]) -> Receipt {
 // Returns a copy of what has been read so far. After an error, that's all that came before it.
 export fn Walk.table(self) -> Table {
   claim result.rows == @grid.rows()
-  claim @failure is none or not result.is_complete
+  claim result.is_complete == (@failure is none and @grid.scans.all(scan => scan.is_finished()))
   claim if result.is_complete {
     every row in result.rows {
       every cell in row.cells { cell is not :unread }
@@ -212,6 +236,12 @@ fn Walk.asked_columns(self) -> List<Size> {
   }
 
   claim result.is_empty() == @grid.scans.all(scan => scan.is_finished())
+
+  // They're the first unfinished columns, as many as a request may have.
+  claim result
+    == range_list(0, @grid.scans.size)
+      .filter(column => not @grid.scans[column].is_finished())
+      .first_items(@max_columns)
 
   var columns = List<Size>()
   for column, scan in @grid.scans {

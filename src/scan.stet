@@ -29,7 +29,11 @@ pub fn Scan.new(column: Oid) -> Scan {
   Scan { column, last: column }
 }
 
-pub fn Scan.is_finished(self) -> Bool { @is_at_end_of_view or not @last.starts_with(@column) }
+pub fn Scan.is_finished(self) -> Bool {
+  claim result == (@is_at_end_of_view or not @column.is_prefix_of(@last))
+
+  @is_at_end_of_view or not @last.starts_with(@column)
+}
 
 // Returns true if the binding comes after all that the device has given. An end of view does,
 // whatever identifier it carries.
