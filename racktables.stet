@@ -53,10 +53,6 @@ pub type Walk {
     @failure is none and @grid.scans.any(scan => not scan.is_finished())
   }
   claim if @version is :v1 { @batch_size == 1 }
-  // An error ends a walk for good.
-  claim every pub method { old @failure is none or identical(self, old self) }
-  claim every pub method { @version == old @version and @community == old @community }
-  claim every pub method { @grid.keeps_cells_of(old @grid) }
 
 export fn Walk.new(settings: Settings, layout: Layout) -> Walk fails SetupError {
   claim if succeeds {
@@ -99,6 +95,9 @@ export fn Walk.new(settings: Settings, layout: Layout) -> Walk fails SetupError 
 // Give each request a new id, from one counter for all of your walks, so that a late reply can't be
 // taken for the answer to another request. After a timeout, send the same datagram again.
 export fn Walk.next_request(edit self, id: i32) -> Step {
+  // An error is final, and the version, the community and each present or missing cell stay.
+  claim @continues(old self)
+
   claim identical(@grid, old @grid) and @failure == old @failure
   claim if @failure is some(failure) { result == :failed(failure) }
   claim (result is :complete) == (@failure is none and @grid.scans.all(scan => scan.is_finished()))
@@ -136,6 +135,9 @@ export fn Walk.next_request(edit self, id: i32) -> Step {
 
 // Reads one datagram from the device. If it's accepted, call `next_request`.
 export fn Walk.receive(edit self, packet: [u8]) -> Receipt {
+  // An error is final, and the version, the community and each present or missing cell stay.
+  claim @continues(old self)
+
   claim terminates
   claim result is :accepted or identical(self, old self)
   claim if result is :accepted { old @awaited_id is not none and @awaited_id is none }
@@ -325,6 +327,15 @@ fn deal(edit grid: Grid, columns: [Size], bindings: [Binding]) fails WalkError {
 
     grid.add(columns[at % columns.size], binding)
   }
+}
+
+// Each export that edits a walk has to claim this, which test/header.sh checks. It isn't a
+// `claim every pub method`, since the C header calls those "not proved" even when they are.
+spec fn Walk.continues(self, earlier: Walk) -> Bool {
+  (earlier.failure is none or identical(self, earlier))
+    and @version == earlier.version
+    and @community == earlier.community
+    and @grid.keeps_cells_of(earlier.grid)
 }
 
 // What a walk does about an error status. The numbers are written out again, from RFC 3416.

@@ -18,7 +18,7 @@ PORTS = HEADING + (
 def poll(agent, table, version="v2c", community="public"):
     """Returns rackpoll's exit status, output and errors."""
     with listen(0, timeout=0.05) as listener, tempfile.TemporaryFile("w+") as out:
-        command = ["dist/rackpoll", "127.0.0.1", str(listener.getsockname()[1]), version, community, table]
+        command = ["tmp/rackpoll", "127.0.0.1", str(listener.getsockname()[1]), version, community, table]
         with subprocess.Popen(command, stdout=out, stderr=subprocess.PIPE, text=True) as process:
             while process.poll() is None:
                 try:

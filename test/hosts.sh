@@ -2,17 +2,18 @@
 # Builds the library for C, and runs its callers. It runs in the package's folder.
 set -eu
 
-stet build --lib c racktables.stet -o dist/c
+# This isn't built in dist/, since a plain build's header calls every claim "not proved".
+stet build --lib c racktables.stet -o tmp/c
 
 compile() {
-  cc -O2 -Wall -Wextra -Werror -iquote dist/c "hosts/c/$1.c" dist/c/libracktables.a -pthread -o "dist/$1"
+  cc -O2 -Wall -Wextra -Werror -iquote tmp/c "hosts/c/$1.c" tmp/c/libracktables.a -pthread -o "tmp/$1"
 }
 
 compile api_test
 if command -v valgrind >/dev/null; then
-  valgrind --quiet --leak-check=full --error-exitcode=1 dist/api_test
+  valgrind --quiet --leak-check=full --error-exitcode=1 tmp/api_test
 else
-  dist/api_test
+  tmp/api_test
 fi
 
 compile rackpoll
