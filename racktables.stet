@@ -316,9 +316,7 @@ fn deal(edit grid: Grid, columns: [Size], bindings: [Binding]) fails WalkError {
 
   for at, binding in bindings {
     invariant grid.keeps_cells_of(old grid) and grid.only_gains_from(bindings, old grid)
-    invariant holds_all(grid, columns, bindings[..at])
     invariant all_advance(old grid, columns, bindings[..at])
-    invariant only_moves_by(grid, old grid, columns, bindings)
     invariant stops_after(grid, old grid, columns, bindings[..at])
     invariant every next in at..at + columns.size {
       column = columns[next % columns.size]

@@ -170,7 +170,6 @@ pub fn identifier(numbers: [u32]) -> List<u8> {
   var content = List<u8>()
   put_base128(edit content, 40 * Int(numbers[0]) + Int(numbers[1]))
   for at, number in numbers[2..] {
-    invariant content.size > 0 and content[content.size - 1] < 128
     invariant wire.unpacked(wire.fields(content)) == numbers[..at + 2].map(each => Int(each))
 
     put_base128(edit content, Int(number))
@@ -187,6 +186,7 @@ fn put_base128(edit out: List<u8>, number: Int) {
   claim wire.fields(out) == wire.fields(old out) + [number]
 
   for at, shift in [28, 21, 14, 7] {
+    // The digits so far make no whole field, and spell the number's high bits.
     invariant wire.fields(out) == wire.fields(old out)
     invariant wire.open_field(out) == number >> (35 - 7 * at)
 
