@@ -19,6 +19,7 @@
 - An index that doesn't fit the key fields ends the walk with `bad_key`.
 - After an error, the table has all that came before the offending identifier, even in the same reply. If the device was out of order, a cell that it skipped shows as missing.
 - A row exists only if some column has a value for it. A NULL is a value, while no-such-object and no-such-instance leave a gap.
+- An end of view ends its column whatever identifier it carries. A value for that column later in the reply fails to advance.
 - Rows are in the order of their indexes, so a shorter `string` key comes before a longer one.
 - A reply with no values ends the walk with an error. So does a reply to a get-next that hasn't exactly one for each column asked. A batch may be cut short anywhere after its first value.
 - On "too big", a walk halves its batch down to 1, then halves the columns in a request down to 1, and then fails.
