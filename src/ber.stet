@@ -109,6 +109,9 @@ pub fn read_oid(content: [u8]) -> Oid? {
     result is none
   }
 
+  // `is_valid` isn't too strict: a request may carry any identifier that a packet can.
+  claim if result is some(numbers) { numbers.is_empty() or oid.is_valid(numbers) }
+
   if content.last() is some(byte) and byte >= 0x80 { return none }
 
   var numbers = List<u32>(), packed = 0
