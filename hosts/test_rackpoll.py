@@ -1,4 +1,5 @@
 """Runs the built rackpoll against pretend devices, over UDP."""
+import os
 import socket
 import subprocess
 import tempfile
@@ -15,9 +16,9 @@ PORTS = HEADING + (
 )
 
 
-def poll(agent, table, version="v2c", community="public"):
-    """Returns rackpoll's exit status, output and errors."""
-    with listen(0, timeout=0.05) as listener, tempfile.TemporaryFile("w+") as out:
+def poll_into(out, agent, table, version="v2c", community="public"):
+    """Runs rackpoll with its output in `out`, and returns its exit status and errors."""
+    with listen(0, timeout=0.05) as listener:
         command = ["tmp/rackpoll", "127.0.0.1", str(listener.getsockname()[1]), version, community, table]
         with subprocess.Popen(command, stdout=out, stderr=subprocess.PIPE, text=True) as process:
             while process.poll() is None:
@@ -25,8 +26,25 @@ def poll(agent, table, version="v2c", community="public"):
                     agent.answer_one(listener)
                 except socket.timeout:
                     pass
-            out.seek(0)
-            return process.returncode, out.read(), process.stderr.read()
+            return process.returncode, process.stderr.read()
+
+
+def poll(agent, table, version="v2c", community="public"):
+    """Returns rackpoll's exit status, output and errors."""
+    with tempfile.TemporaryFile("w+") as out:
+        status, errors = poll_into(out, agent, table, version, community)
+        out.seek(0)
+        return status, out.read(), errors
+
+
+def ports_that_print_as(size):
+    """Returns a device whose table of ports is this many bytes when it's printed."""
+    count, extra = divmod(size - len(HEADING), 100)
+    values = {}
+    for row in range(count):
+        length = 100 - len('100\t""\t-\t-\n') + (extra if row == 0 else 0)
+        values[(*NAME, 100 + row)] = octets(b"x" * length)
+    return Agent(values)
 
 
 class Rackpoll(unittest.TestCase):
@@ -76,6 +94,13 @@ class Rackpoll(unittest.TestCase):
     def test_a_device_that_never_answers(self):
         status, output, errors = poll(Agent(RACK), "ports", community="wrong")
         self.assertEqual((status, output, errors.split(":")[0]), (1, HEADING, "no reply"))
+
+    def test_a_table_that_cannot_be_written_is_an_error(self):
+        # The write that fails is the one for the last byte, so nothing is left to flush.
+        agent = ports_that_print_as(4097)
+        self.assertEqual(len(poll(agent, "ports")[1]), 4097)
+        with open(os.devnull) as read_only:
+            self.assertEqual(poll_into(read_only, agent, "ports"), (1, "the table couldn't be written\n"))
 
     def test_a_table_far_larger_than_a_rack_has(self):
         values, lines = {}, [HEADING]
