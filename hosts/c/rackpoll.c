@@ -162,5 +162,12 @@ int main(int argc, char **argv) {
   int status = table.is_complete ? 0 : 1;
   racktables_drop_Table(&table);
   racktables_drop_Walk(&walk.ok);
-  return fflush(stdout) == 0 ? status : 1;
+
+  // The flush alone wouldn't report an earlier write that failed.
+  if (fflush(stdout) != 0 || ferror(stdout)) {
+    fputs("the table couldn't be written\n", stderr);
+    return 1;
+  }
+
+  return status;
 }
