@@ -37,6 +37,13 @@ def poll(agent, table, version="v2c", community="public"):
         return status, out.read(), errors
 
 
+def run_on_port(port):
+    """Returns rackpoll's exit status, output and errors, with no device to answer it."""
+    command = ["tmp/rackpoll", "127.0.0.1", str(port), "v2c", "public", "ports"]
+    process = subprocess.run(command, capture_output=True, text=True)
+    return process.returncode, process.stdout, process.stderr
+
+
 def ports_that_print_as(size):
     """Returns a device whose table of ports is this many bytes when it's printed."""
     count, extra = divmod(size - len(HEADING), 100)
@@ -101,6 +108,12 @@ class Rackpoll(unittest.TestCase):
         self.assertEqual(len(poll(agent, "ports")[1]), 4097)
         with open(os.devnull) as read_only:
             self.assertEqual(poll_into(read_only, agent, "ports"), (1, "the table couldn't be written\n"))
+
+    def test_a_port_that_is_too_large_is_not_taken_for_another(self):
+        with listen(0, timeout=0.05) as listener:
+            port = listener.getsockname()[1] + 65536
+            self.assertEqual(run_on_port(port), (1, "", f"{port}: a port is a number from 1 to 65535\n"))
+            self.assertRaises(socket.timeout, listener.recv, 65536)
 
     def test_a_table_far_larger_than_a_rack_has(self):
         values, lines = {}, [HEADING]
