@@ -115,6 +115,12 @@ class Rackpoll(unittest.TestCase):
             self.assertEqual(run_on_port(port), (1, "", f"{port}: a port is a number from 1 to 65535\n"))
             self.assertRaises(socket.timeout, listener.recv, 65536)
 
+    def test_no_number_outside_the_range_of_ports_is_polled(self):
+        numbers = [0, 65536] + [161 + sign * 2**bits for sign in (1, -1) for bits in (16, 31, 32, 63, 64)]
+        for port in ["", "+65697", " 65697", "065697", *numbers]:
+            with self.subTest(port=port):
+                self.assertEqual(run_on_port(port), (1, "", f"{port}: a port is a number from 1 to 65535\n"))
+
     def test_a_table_far_larger_than_a_rack_has(self):
         values, lines = {}, [HEADING]
         for port in range(1, 50_001):
