@@ -5,6 +5,7 @@
 #include <netdb.h>
 #include <poll.h>
 #include <stdio.h>
+#include <stdlib.h>
 #include <string.h>
 #include <sys/socket.h>
 #include <time.h>
@@ -109,6 +110,14 @@ static void run(int device, racktables_Walk *walk) {
 
 // Returns a socket that only hears from this device, or else says why not and returns -1.
 static int connect_to(const char *host, const char *port) {
+  // getaddrinfo would keep just a number's low 16 bits. A name such as "snmp" is left to it.
+  char *rest;
+  long number = strtol(port, &rest, 10);
+  if (*rest == '\0' && (number < 1 || number > 65535)) {
+    fprintf(stderr, "%s: a port is a number from 1 to 65535\n", port);
+    return -1;
+  }
+
   struct addrinfo *found;
   int problem = getaddrinfo(host, port, &(struct addrinfo){.ai_socktype = SOCK_DGRAM}, &found);
   if (problem) {
