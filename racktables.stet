@@ -101,6 +101,7 @@ export fn Walk.next_request(edit self, id: i32) -> Step {
   claim identical(@grid, old @grid) and @failure == old @failure
   claim if @failure is some(failure) { result == :failed(failure) }
   claim (result is :complete) == (@failure is none and @grid.scans.all(scan => scan.is_finished()))
+  claim (result is :failed(_)) == (@failure is not none)
   claim if result is :send(_) { @awaited_id == id }
   claim @batch_size == old @batch_size and @max_columns == old @max_columns
 
