@@ -177,14 +177,15 @@ export fn Walk.receive(edit self, packet: [u8]) -> Receipt {
     }
   }
 
-  // A reply of values only ends the walk with an error that says what's wrong with it.
+  // A reply of values only ends the walk with an error that says what's wrong with it. The values
+  // before the fault are kept.
   claim if decode_reply(packet) returns reply and (old self).asked_columns() returns columns {
     if result is :accepted and reply.error_status == 0 {
       count = reply.bindings.size
       if count == 0 or (old @batch_size == 1 and count != columns.size) {
         @failure is some(:wrong_count(named)) and named == count
       } else if @failure is some(failure) {
-        is_at_fault(failure, old @grid, columns, reply.bindings)
+        is_at_fault(failure, @grid, old @grid, columns, reply.bindings)
       } else {
         true
       }
@@ -313,7 +314,7 @@ fn deal(edit grid: Grid, columns: [Size], bindings: [Binding]) fails WalkError {
   claim if succeeds { all_advance(old grid, columns, bindings) }
   claim only_moves_by(grid, old grid, columns, bindings)
   claim if succeeds { stops_after(grid, old grid, columns, bindings) }
-  claim if fails failure { is_at_fault(failure, old grid, columns, bindings) }
+  claim if fails failure { is_at_fault(failure, grid, old grid, columns, bindings) }
 
   for at, binding in bindings {
     invariant grid.keeps_cells_of(old grid) and grid.only_gains_from(bindings, old grid)
@@ -411,24 +412,36 @@ spec fn all_advance(grid: Grid, columns: [Size], bindings: [Binding]) -> Bool {
   require columns.size > 0, every column in columns { column < grid.scans.size }
 
   every at, binding in bindings {
-    binding.answer is :end_of_view or precedes(previous(grid, columns, bindings, at), binding.oid)
+    binding.answer is :end_of_view
+      or (not has_ended_before(grid, columns, bindings, at)
+        and precedes(previous(grid, columns, bindings, at), binding.oid))
   }
 }
 
-// The error names one of the bindings and its column, and is true of that binding.
-spec fn is_at_fault(failure: WalkError, grid: Grid, columns: [Size], bindings: [Binding]) -> Bool {
-  require columns.size > 0, every column in columns { column < grid.scans.size }
+// The error names one of the bindings and its column, and is true of that binding. Those before it
+// advanced, and their values are kept.
+spec fn is_at_fault(
+  failure: WalkError,
+  grid: Grid,
+  earlier: Grid,
+  columns: [Size],
+  bindings: [Binding],
+) -> Bool {
+  require columns.size > 0, grid.scans.size == earlier.scans.size
+  require every column in columns { column < grid.scans.size }
 
   :not_advancing(offender) | :bad_key(offender) = failure else return false
   any at, binding in bindings {
     offender.column == columns[at % columns.size]
       and offender.oid == binding.oid
+      and all_advance(earlier, columns, bindings[..at])
+      and holds_all(grid, columns, bindings[..at])
       and if failure is :bad_key(_) {
-        grid.has_bad_key(offender.column, binding)
+        earlier.has_bad_key(offender.column, binding)
       } else {
         binding.answer is not :end_of_view
-          and (has_ended_before(grid, columns, bindings, at)
-            or not precedes(previous(grid, columns, bindings, at), binding.oid))
+          and (has_ended_before(earlier, columns, bindings, at)
+            or not precedes(previous(earlier, columns, bindings, at), binding.oid))
       }
   }
 }
