@@ -46,12 +46,12 @@ For single values such as uptime, use `encode_request` and `decode_reply`, and m
 
 ## What's proved
 - **Replies.** A packet decodes exactly when it's one whole v1 or v2c reply, with an id that fits in 32 bits and an error status and index that fit in 64. Its id, community, error, identifiers and values are then the ones that its bytes spell, in order, with none left out. A value is `unreadable` only if its type is unknown or it doesn't fit it.
-- **Requests.** Every valid request is encoded, and its bytes say exactly what was asked. A walk asks for what follows the last identifier in each of its first unfinished columns, as many as the request may have. Version 1 always asks with get-next.
+- **Requests.** Every valid request is encoded, and its bytes say exactly what was asked. A walk asks for what follows the last identifier in each of its first unfinished columns, as many as the request may have. Version 1 always asks with get-next. A walk always has a request to send until it's complete or a reply has ended it with an error.
 - **Rows.** A row's key spells its whole index, with nothing dropped. Each cell holds only a value that came under exactly that column and index. Rows are in order, no index has two, and each has a value.
 - **Gaps.** Unless a reply reports an error or ends the walk with one, every value that it gives for a column's cells reaches the table. A cell is only missing once the walk has passed it or its column has ended, and a present or missing cell never changes. A complete table has no unread cells.
 - **Ends.** A column only moves to an identifier that the device gave for it. It only ends when the device gives one beyond it or an end of view, or answers a get-next with a "no such name" that blames it. A table is complete exactly when every column has ended with no error.
 - **Order.** Identifiers are compared number by number. An accepted reply of values that fails to advance ends the walk with an error, for good.
-- **Errors.** An error status never fills a cell. "Too big" halves the batch, then the columns, and then ends the walk. Apart from that and the "no such name" above, every error status ends the walk, and is reported. A reply with no error status only ends the walk if it has the wrong number of values, fails to advance or has an index that the key reader refuses. The last two errors name the identifier and its column.
+- **Errors.** An error status never fills a cell. "Too big" halves the batch, then the columns, and then ends the walk. Apart from that and the "no such name" above, every error status ends the walk, and is reported. A reply with no error status only ends the walk if it has the wrong number of values, fails to advance or has an index that the key reader refuses. The last two errors name the identifier and its column, and the values before it in the reply are kept.
 - **Counters.** A 32-bit or 64-bit counter is decoded whenever it fits its type, and is exactly the number that its bytes spell.
 - **Stray packets.** A packet is accepted exactly when it decodes and has the awaited id, version and community. Any other changes nothing.
 - **Crashes.** No packet makes the library panic or loop forever, unless memory runs out.
@@ -61,7 +61,8 @@ The header from `stet release` lists the claims on each call. One from `stet bui
 ## Where the proofs stop
 - What bytes spell is defined in [src/wire.stet](src/wire.stet), and by each `is_spelled_by`. That those match the RFCs is only tested, with samples from another encoder.
 - Each claim is about one call. That a whole walk finishes is only tested.
-- Damage that leaves a packet well formed can't be seen. Nor can a late reply, if you've used its id again.
+- Damage that leaves a packet well formed can't be seen.
+- If you use an id again, a late or repeated reply passes for the new one. It can end a column early, so that a "complete" table lacks values.
 - They're about the Stet source, and not the C that's generated around it. A `kind` from C is checked at run time.
 
 ## What's only tested
