@@ -19,6 +19,15 @@ fn present(number: Int) -> Cell { :present(:integer(number)) }
 
 fn Walk.cells(self) -> List<List<Cell>> { @table().rows.map(row => row.cells) }
 
+// An identifier in the interface table, such as `if_entry([2, 1])` for row 1 of column 2.
+fn if_entry(rest: [u32]) -> Oid { [1, 3, 6, 1, 2, 1, 2, 2, 1] + rest }
+
+fn if_columns(numbers: [u32]) -> Layout {
+  Layout { key: [:number], columns: numbers.map(number => if_entry([number])) }
+}
+
+fn one_at(column: u32, row: u32) -> List<u8> { number_at(if_entry([column, row]), 1) }
+
 // Makes a request, and gives it this reply.
 fn Walk.exchange(edit self, response: Response) {
   expect @next_request(response.id) is :send(_)
@@ -108,6 +117,21 @@ test "early, foreign, damaged, repeated and late packets change nothing" {
   _ = walk.next_request(2)
   expect walk.receive(good.bytes()) == :unexpected
   expect walk.next_request(2) == sends(2, bulk(5), [[1, 3, 1, 1], [1, 3, 2]])
+}
+
+test "a repeated reply doesn't end another column when its id is given again" {
+  var walk = Walk.new(settings(1, :v1), if_columns([3, 2]))
+  walk.exchange(Response { version: 0, id: 7, bindings: [one_at(3, 1), one_at(2, 1)] })
+  ending = Response { version: 0, id: 8, status: 2, index: 1 }
+  walk.exchange(ending)
+
+  _ = walk.next_request(8)
+  expect walk.receive(ending.bytes()) == :unexpected
+
+  walk.exchange(Response { version: 0, id: 9, bindings: [one_at(2, 2)] })
+  walk.exchange(Response { version: 0, id: 10, bindings: [one_at(3, 1)] })
+  expect walk.next_request(7) == :complete
+  expect walk.cells() == [[present(1), present(1)], [:missing, present(1)]]
 }
 
 test "a value with the tag of an end of view doesn't cut its column short" {
