@@ -102,20 +102,20 @@ fn Device.expected_rows(self, columns: [Arc]) -> List<Row> {
   rows
 }
 
+fn Device.start_walk(self, columns: [Arc], batch_size: Count) -> Walk {
+  Walk.new(
+    Settings { version: if @is_v1 { :v1 } else { :v2c }, community: "public".bytes, batch_size },
+    Layout { key: [:number, :number], columns: columns.map(column => [1, 3, column.number]) },
+  )
+}
+
 test "a walk gives the device's table, however its replies are cut up or repeated" (
   device: Device,
   columns: Columns,
   batch_size: Count,
 ) {
   expected = device.expected_rows(columns)
-  var poll = Walk.new(
-    Settings {
-      version: if device.is_v1 { :v1 } else { :v2c },
-      community: "public".bytes,
-      batch_size,
-    },
-    Layout { key: [:number, :number], columns: columns.map(column => [1, 3, column.number]) },
-  )
+  var poll = device.start_walk(columns, batch_size)
 
   // Each of 4 columns has at most 9 cells and an end, and a request can shrink 4 times.
   var earlier = List<List<u8>>()
@@ -134,4 +134,47 @@ test "a walk gives the device's table, however its replies are cut up or repeate
 
   expect poll.next_request(-1) == :complete
   expect poll.table().is_complete and poll.table().rows == expected
+}
+
+// With so few ids, the caller often gives one again.
+type Id = i32 where -3 <= it <= 3
+
+// The network can deliver the reply to any request so far, counting back from the latest.
+type Event = ask(Id) | deliver(u8)
+
+// A walk's question only changes when it accepts a reply, which begins a new round.
+data Sent { round: Int, reply: List<u8> }
+
+test "whatever ids are given, a reply is never taken for the answer to another request" (
+  device: Device,
+  columns: Columns,
+  batch_size: Count,
+  events: List<Event>,
+) {
+  var poll = device.start_walk(columns, batch_size), history = List<Sent>(), round = 0
+  for event in events {
+    match event {
+      :ask(id) => {
+        if poll.next_request(id) is :send(packet) {
+          history.push(Sent { round, reply: device.answer(packet) })
+        }
+      }
+      :deliver(age) => {
+        if history.is_empty() { continue }
+        sent = history[history.size - 1 - age % history.size]
+        if poll.receive(sent.reply) is :accepted {
+          expect sent.round == round
+          round += 1
+        }
+      }
+    }
+  }
+
+  // Fresh ids then finish the walk, with nothing lost.
+  for id in 100..=144 {
+    :send(packet) = poll.next_request(i32(id)) else break
+    expect poll.receive(device.answer(packet)) == :accepted
+  }
+
+  expect poll.table().is_complete and poll.table().rows == device.expected_rows(columns)
 }
