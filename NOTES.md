@@ -1,7 +1,6 @@
 # Notes
 
 ## Open questions
-- **Should the library guard against an id that's used again?** It trusts the daemon to give each request a new one. With one id throughout, a repeated reply can end the wrong column, and the table is called complete with values missing. A walk could refuse the id that it just used, or number its own requests, but either changes the C interface.
 - **Is a short counter with a high first byte negative?** It's read as a number without its leading zero, so `41 01 ff` is 255. A device that writes counters as signed numbers would mean 4294967295. The alternative is to call it `unreadable`. A counter that has all of its 4 or 8 bytes reads the same either way.
 - **Which versions of SNMP?** SPEC.md doesn't say. The library speaks v1 and v2c. Version 3 needs keys and clocks, and is left out.
 - **Does disorder past a column's end count as failing to advance?** A batch usually runs on into whatever follows a column. SPEC.md makes no exception, so disorder there ends the walk too, and leaves the longer columns of a sound table unfinished. The alternative is to ignore what a batch gives for a column once it has ended. A batch size of 1 reads only one identifier past the end.
@@ -13,8 +12,9 @@
 3. Identifiers are compared number by number, and a reply that fails to advance ends the walk with an error.
 4. Large counters keep every digit.
 5. A row's key is exactly what its identifier spells, with nothing dropped or guessed.
-6. A late, repeated, foreign or malformed packet never changes a table, as long as each request has a new id.
+6. A late, repeated, foreign or malformed packet never changes a table, as long as no other walk uses this walk's ids.
 7. No packet can crash the daemon.
+8. Whatever ids the daemon gives, a reply to one of a walk's requests is never taken for the answer to a different one.
 
 ## Other rules
 - A value of an unknown type, or one that doesn't fit its type, is returned as `unreadable` with its raw bytes, and the walk goes on. So is a no-such-object, no-such-instance or end of view that has content.

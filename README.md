@@ -25,9 +25,11 @@ A `-` is a missing cell, and a `?` is one that a failed walk never reached. It a
 dist/c/racktables.h documents every type and call, and [rackpoll.c](hosts/c/rackpoll.c) is a whole program. Each name below begins with `racktables_`.
 
 1. `Walk_new(&settings, &layout)` starts a walk. The layout has each column's identifier, and the key fields from the MIB's INDEX clause.
-2. `Walk_next_request(&walk, id)` returns `send` with a datagram, or `complete`, or `failed` with an error. Take each id from one counter for all of your walks, so that a late reply can't pass for another's. After a timeout, send the same datagram again.
+2. `Walk_next_request(&walk, id)` returns `send` with a datagram, or `complete`, or `failed` with an error, or `used_id` (below). Take each id from one counter for all of your walks, so that a late reply can't pass for another's. After a timeout, send the same datagram again.
 3. `Walk_receive(&walk, packet)` reads a datagram. If it returns `accepted`, go back to step 2. Otherwise keep waiting.
 4. `Walk_table(&walk)` returns the rows so far, at any time, and whether they're complete. A cell is `present`, `missing` or `unread`.
+
+Accepting a reply, even "too big", spends every id that the walk has sent, including those that got no answer. Given a spent id, `Walk_next_request` returns `used_id`, with nothing to send. The walk is unchanged, so an awaited reply is still awaited, and a fresh id goes on. Until a reply is accepted, you can ask again with the same id or any unspent one, and only the latest is awaited. Ids may come in any order. A walk that's complete or has failed says so, whatever the id.
 
 Free each step, table, text and walk with its `drop_` function. Set `capacity` to 0 in lists of your own. A walk is for one thread at a time, and separate walks share nothing. A call aborts the process if memory runs out or a `kind` isn't one of its constants, unless you make it inside `racktables_TRY`.
 
@@ -46,7 +48,8 @@ For single values such as uptime, use `encode_request` and `decode_reply`, and m
 
 ## What's proved
 - **Replies.** A packet decodes exactly when it's one whole v1 or v2c reply, with an id that fits in 32 bits and an error status and index that fit in 64. Its id, community, error, identifiers and values are then the ones that its bytes spell, in order, with none left out. A value is `unreadable` only if its type is unknown or it doesn't fit it.
-- **Requests.** Every valid request is encoded, and its bytes say exactly what was asked. A walk asks for what follows the last identifier in each of its first unfinished columns, as many as the request may have. Version 1 always asks with get-next. A walk always has a request to send until it's complete or a reply has ended it with an error.
+- **Requests.** Every valid request is encoded, and its bytes say exactly what was asked. A walk asks for what follows the last identifier in each of its first unfinished columns, as many as the request may have. Version 1 always asks with get-next. A walk always has a request to send for an unspent id, until it's complete or a reply has ended it with an error.
+- **Ids.** Accepting a reply spends every id that the walk has sent, for good, and nothing else spends one. A walk that isn't over refuses exactly the spent ids, and a refusal changes nothing. A spent id is never awaited, and what a walk asks can't change while an id that it sent is unspent. So a reply to one of its requests can't pass for the answer to a different one.
 - **Rows.** A row's key spells its whole index, with nothing dropped. Each cell holds only a value that came under exactly that column and index. Rows are in order, no index has two, and each has a value.
 - **Gaps.** Unless a reply reports an error or ends the walk with one, every value that it gives for a column's cells reaches the table. A cell is only missing once the walk has passed it or its column has ended, and a present or missing cell never changes. A complete table has no unread cells.
 - **Ends.** A column only moves to an identifier that the device gave for it. It only ends when the device gives one beyond it or an end of view, or answers a get-next with a "no such name" that blames it. A table is complete exactly when every column has ended with no error.
@@ -62,7 +65,7 @@ The header from `stet release` lists the claims on each call. One from `stet bui
 - What bytes spell is defined in [src/wire.stet](src/wire.stet), and by each `is_spelled_by`. That those match the RFCs is only tested, with samples from another encoder.
 - Each claim is about one call. That a whole walk finishes is only tested.
 - Damage that leaves a packet well formed can't be seen.
-- If you use an id again, a late or repeated reply passes for the new one. It can end a column early, so that a "complete" table lacks values.
+- One walk can't know another's ids. If two walks use the same id, a late or repeated reply to one can pass for the answer to the other. It can end a column early, so that a "complete" table lacks values.
 - They're about the Stet source, and not the C that's generated around it. A `kind` from C is checked at run time.
 
 ## What's only tested

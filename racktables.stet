@@ -21,7 +21,11 @@ pub data Settings {
   batch_size: i32,
 }
 
-pub type Step = send(List<u8>) | complete | failed(WalkError)
+pub type Step =
+  | send(List<u8>)
+  | complete
+  | failed(WalkError)
+  | used_id  // The walk has spent this id, and is unchanged. Ask again with a fresh one.
 
 // Only an accepted packet changes a walk. After any other, go on waiting.
 pub type Receipt =
@@ -47,12 +51,16 @@ pub type Walk {
   max_columns: Width,
   grid: Grid,
   awaited_id: i32? = none,
+  // The ids that the current question has been sent with, and those of the questions before it.
+  current_ids: Set<i32> = Set(),
+  spent_ids: Set<i32> = Set(),
   failure: WalkError? = none,
 }
   claim if @awaited_id is not none {
     @failure is none and @grid.scans.any(scan => not scan.is_finished())
   }
   claim if @version is :v1 { @batch_size == 1 }
+  claim if @awaited_id is some(id) { @current_ids.has(id) and not @spent_ids.has(id) }
 
 export fn Walk.new(settings: Settings, layout: Layout) -> Walk fails SetupError {
   claim if succeeds {
@@ -77,6 +85,10 @@ export fn Walk.new(settings: Settings, layout: Layout) -> Walk fails SetupError 
       and result.failure is none
   }
 
+  claim if succeeds {
+    result.current_ids.is_empty() and result.spent_ids.is_empty()
+  }
+
   layout.check()
   if settings.batch_size < 1 { fail :bad_batch_size }
 
@@ -92,10 +104,12 @@ export fn Walk.new(settings: Settings, layout: Layout) -> Walk fails SetupError 
 // Returns the datagram to send, or else how the walk ended. From then on, only a reply with this id
 // is accepted.
 //
-// Give each request a new id, from one counter for all of your walks, so that a late reply can't be
-// taken for the answer to another request. After a timeout, send the same datagram again.
+// Accepting a reply spends every id that the walk has sent, and a spent id gets `used_id`. One walk
+// can't know another's ids, so take them from one counter for all of your walks. After a timeout,
+// send the same datagram again, or ask again with any unspent id.
 export fn Walk.next_request(edit self, id: i32) -> Step {
-  // An error is final, and the version, the community and each present or missing cell stay.
+  // An error is final, the version, the community and each present or missing cell stay, and an id
+  // never comes to stand for another question.
   claim @continues(old self)
 
   claim identical(@grid, old @grid) and @failure == old @failure
@@ -104,6 +118,12 @@ export fn Walk.next_request(edit self, id: i32) -> Step {
   claim (result is :failed(_)) == (@failure is not none)
   claim if result is :send(_) { @awaited_id == id }
   claim @batch_size == old @batch_size and @max_columns == old @max_columns
+
+  // A walk that isn't over refuses exactly the ids that it has spent, and asking spends none.
+  claim if result is :send(_) | :used_id { (result is :used_id) == @spent_ids.has(id) }
+  claim result is :send(_) or identical(self, old self)
+  claim identical(@spent_ids, old @spent_ids)
+  claim every other in @current_ids { other == id or (old @current_ids).has(other) }
 
   // The datagram asks for what follows the last identifier in each of the asked columns.
   claim if result is :send(packet) and @asked_columns() returns columns {
@@ -122,8 +142,10 @@ export fn Walk.next_request(edit self, id: i32) -> Step {
 
   if @failure is some(failure) { return :failed(failure) }
   if @is_complete() { return :complete }
+  if @spent_ids.has(id) { return :used_id }
 
   @awaited_id = id
+  @current_ids.add(id)
   oids = @asked_columns().map(column => @grid.scans[column].last)
   :send(request.encode_valid(Request {
     version: @version,
@@ -136,12 +158,20 @@ export fn Walk.next_request(edit self, id: i32) -> Step {
 
 // Reads one datagram from the device. If it's accepted, call `next_request`.
 export fn Walk.receive(edit self, packet: [u8]) -> Receipt {
-  // An error is final, and the version, the community and each present or missing cell stay.
+  // An error is final, the version, the community and each present or missing cell stay, and an id
+  // never comes to stand for another question.
   claim @continues(old self)
 
   claim terminates
   claim result is :accepted or identical(self, old self)
   claim if result is :accepted { old @awaited_id is not none and @awaited_id is none }
+
+  // Any accepted reply spends every id that has been sent, answered or not, and no other.
+  claim if result is :accepted {
+    @current_ids.is_empty() and every id: i32 {
+      @spent_ids.has(id) == ((old @spent_ids).has(id) or (old @current_ids).has(id))
+    }
+  }
 
   claim if decode_reply(packet) fails _ { result is :undecodable(_) }
   claim if decode_reply(packet) returns reply {
@@ -207,6 +237,8 @@ export fn Walk.receive(edit self, packet: [u8]) -> Receipt {
   }
 
   @awaited_id = none
+  @spent_ids.add_all(@current_ids)
+  @current_ids = Set()
   @read_reply(reply) catch failure { @failure = failure }
   :accepted
 }
@@ -336,6 +368,18 @@ spec fn Walk.continues(self, earlier: Walk) -> Bool {
     and @version == earlier.version
     and @community == earlier.community
     and @grid.keeps_cells_of(earlier.grid)
+    and @keeps_ids_of(earlier)
+}
+
+// An id that has been sent is spent for good, unless the walk still asks the same question.
+spec fn Walk.keeps_ids_of(self, earlier: Walk) -> Bool {
+  asks_the_same = identical(@grid, earlier.grid)
+    and @batch_size == earlier.batch_size
+    and @max_columns == earlier.max_columns
+
+  @spent_ids.has_all(earlier.spent_ids) and every id in earlier.current_ids {
+    @spent_ids.has(id) or (asks_the_same and @current_ids.has(id))
+  }
 }
 
 // What a walk does about an error status. The numbers are written out again, from RFC 3416.

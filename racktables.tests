@@ -125,13 +125,42 @@ test "a repeated reply doesn't end another column when its id is given again" {
   ending = Response { version: 0, id: 8, status: 2, index: 1 }
   walk.exchange(ending)
 
-  _ = walk.next_request(8)
+  expect walk.next_request(8) == :used_id
   expect walk.receive(ending.bytes()) == :unexpected
+  expect walk.next_request(7) == :used_id
 
   walk.exchange(Response { version: 0, id: 9, bindings: [one_at(2, 2)] })
   walk.exchange(Response { version: 0, id: 10, bindings: [one_at(3, 1)] })
   expect walk.next_request(7) == :complete
   expect walk.cells() == [[present(1), present(1)], [:missing, present(1)]]
+}
+
+test "a reply spends the ids that got no answer too, and a refused id changes nothing" {
+  var walk = Walk.new(settings(1), if_columns([2]))
+  for id in [5, 5, 6] {
+    expect walk.next_request(i32(id)) == sends(i32(id), :get_next, [if_entry([2])])
+  }
+
+  expect walk.receive(Response { id: 5, bindings: [one_at(2, 1)] }.bytes()) == :unexpected
+  expect walk.receive(Response { id: 6, bindings: [one_at(2, 1)] }.bytes()) == :accepted
+  expect walk.next_request(5) == :used_id
+  expect walk.next_request(4) == sends(4, :get_next, [if_entry([2, 1])])
+  expect walk.next_request(6) == :used_id
+  expect walk.receive(Response { id: 4, bindings: [one_at(2, 2)] }.bytes()) == :accepted
+  expect walk.table().rows.map(row => row.index) == [[1], [2]]
+}
+
+test "a reply of too-big spends its id" {
+  var walk = Walk.new(settings(4), if_columns([2]))
+  walk.exchange(Response { id: 1, status: 1 })
+  expect walk.next_request(1) == :used_id
+  expect walk.next_request(2) == sends(2, bulk(2), [if_entry([2])])
+}
+
+test "a walk that has failed says so, even for a spent id" {
+  var walk = Walk.new(settings(4), if_columns([2]))
+  walk.exchange(Response { id: 1 })
+  expect walk.next_request(1) == :failed(:wrong_count(0))
 }
 
 test "a value with the tag of an end of view doesn't cut its column short" {
@@ -173,8 +202,9 @@ test "the columns in a request are halved, and not cut straight to one" {
   columns: List<Oid> = [[1, 3, 1], [1, 3, 2], [1, 3, 3], [1, 3, 4], [1, 3, 5]]
   var walk = Walk.new(settings(1), Layout { ..pair, columns })
   for count in [5, 2, 1] {
-    expect walk.next_request(1) == sends(1, :get_next, columns[..count])
-    walk.exchange(Response { id: 2, status: 1 })
+    id = i32(count)
+    expect walk.next_request(id) == sends(id, :get_next, columns[..count])
+    walk.exchange(Response { id, status: 1 })
   }
 
   expect walk.next_request(3) == :failed(:too_big)

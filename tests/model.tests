@@ -143,7 +143,7 @@ type Id = i32 where -3 <= it <= 3
 type Event = ask(Id) | deliver(u8)
 
 // A walk's question only changes when it accepts a reply, which begins a new round.
-data Sent { round: Int, reply: List<u8> }
+data Sent { id: Id, round: Int, reply: List<u8> }
 
 test "whatever ids are given, a reply is never taken for the answer to another request" (
   device: Device,
@@ -155,14 +155,20 @@ test "whatever ids are given, a reply is never taken for the answer to another r
   for event in events {
     match event {
       :ask(id) => {
-        if poll.next_request(id) is :send(packet) {
-          history.push(Sent { round, reply: device.answer(packet) })
+        is_spent = history.any(sent => sent.id == id and sent.round < round)
+        step = poll.next_request(id)
+        expect (step is :used_id) == (is_spent and not poll.table().is_complete)
+        if step is :send(packet) {
+          history.push(Sent { id, round, reply: device.answer(packet) })
         }
       }
       :deliver(age) => {
         if history.is_empty() { continue }
         sent = history[history.size - 1 - age % history.size]
-        if poll.receive(sent.reply) is :accepted {
+        latest = history[history.size - 1]
+        is_accepted = poll.receive(sent.reply) is :accepted
+        expect is_accepted == (sent.id == latest.id and latest.round == round)
+        if is_accepted {
           expect sent.round == round
           round += 1
         }

@@ -9,6 +9,9 @@
 
 #define BYTES(literal) ((racktables_Bytes){(const uint8_t *)literal, sizeof literal - 1})
 
+_Static_assert(racktables_Step_send == 0 && racktables_Step_complete == 1 && racktables_Step_failed == 2 &&
+               racktables_Step_used_id == 3, "a step's kind keeps its value");
+
 static const racktables_U8List community = {(uint8_t *)"public", 6, 0};
 
 // Compares a text from the library, and frees it.
@@ -63,6 +66,8 @@ static const uint8_t reply[] = {
   0x46, 9, 0, 0xff, 0xff, 0xff, 0xff, 0xff, 0xff, 0xff, 0xff,
 };
 
+enum { ID_AT = 17 };  // Where the reply's id is.
+
 static void test_single_reply(void) {
   racktables_ReplyOrReplyError decoded = racktables_decode_reply((racktables_Bytes){reply, sizeof reply});
   EXPECT(decoded.kind == racktables_ReplyOrReplyError_ok);
@@ -80,8 +85,8 @@ static racktables_WalkOrSetupError start(int32_t batch_size) {
   return racktables_Walk_new(&settings, &(racktables_Layout){.key = {&key, 1, 0}, .columns = {columns, 2, 0}});
 }
 
-static uint8_t exchange(racktables_Walk *walk, const uint8_t *packet) {
-  racktables_Step step = racktables_Walk_next_request(walk, 7);
+static uint8_t exchange(racktables_Walk *walk, int32_t id, const uint8_t *packet) {
+  racktables_Step step = racktables_Walk_next_request(walk, id);
   EXPECT(step.kind == racktables_Step_send);
   racktables_drop_Step(&step);
   return racktables_Walk_receive(walk, (racktables_Bytes){packet, sizeof reply}).kind;
@@ -94,10 +99,18 @@ static void test_walk(void) {
 
   made = start(10);
   EXPECT(made.kind == racktables_WalkOrSetupError_ok);
-  EXPECT(exchange(&made.ok, reply) == racktables_Receipt_accepted);
-  EXPECT(exchange(&made.ok, reply) == racktables_Receipt_accepted);
+  EXPECT(exchange(&made.ok, 7, reply) == racktables_Receipt_accepted);
 
-  racktables_Step step = racktables_Walk_next_request(&made.ok, 8);
+  racktables_Step step = racktables_Walk_next_request(&made.ok, 7);
+  EXPECT(step.kind == racktables_Step_used_id);
+  racktables_drop_Step(&step);
+
+  uint8_t stuck[sizeof reply];
+  memcpy(stuck, reply, sizeof reply);
+  stuck[ID_AT] = 8;
+  EXPECT(exchange(&made.ok, 8, stuck) == racktables_Receipt_accepted);
+
+  step = racktables_Walk_next_request(&made.ok, 9);
   EXPECT(step.kind == racktables_Step_failed && step.failed.kind == racktables_WalkError_not_advancing);
   EXPECT(says(racktables_WalkError_message(&step.failed), "column 0 failed to advance at 1.3.1.10.0.0.1"));
   racktables_drop_Step(&step);
@@ -122,7 +135,7 @@ static void test_every_one_byte_change(void) {
       packet[at] = (uint8_t)byte;
 
       racktables_WalkOrSetupError made = start(10);
-      bool is_accepted = exchange(&made.ok, packet) == racktables_Receipt_accepted;
+      bool is_accepted = exchange(&made.ok, 7, packet) == racktables_Receipt_accepted;
       racktables_Table table = racktables_Walk_table(&made.ok);
       EXPECT(is_accepted || table.rows.size == 0);
       racktables_drop_Table(&table);

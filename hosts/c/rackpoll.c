@@ -104,6 +104,7 @@ static void run(int device, racktables_Walk *walk) {
     goes_on = step.kind == racktables_Step_send && exchange(device, walk, step.send);
     if (step.kind == racktables_Step_send && !goes_on) perror("no reply");
     if (step.kind == racktables_Step_failed) put(stderr, racktables_WalkError_message(&step.failed), '\n');
+    if (step.kind == racktables_Step_used_id) fputs("the walk has used every request id\n", stderr);
     racktables_drop_Step(&step);
   }
 }
