@@ -70,6 +70,7 @@ The header from `stet release` lists the claims on each call. One from `stet bui
 
 ## What's only tested
 - That a sound device's walk finishes with the right table. Generated devices are compared with a direct lookup.
+- That a long walk's time is about linear in its requests, with a million ids in each of four orders.
 - That the key reader accepts every well-formed index, and gives each part its field's type.
 - Which settings and layouts `Walk_new` accepts, and which error it, `encode_request` or `decode_reply` gives for what it refuses.
 - That a request's lengths and numbers are in their shortest form.

@@ -16,5 +16,8 @@ else
   tmp/api_test
 fi
 
+compile long_test
+tmp/long_test
+
 compile rackpoll
 python3 -B -m unittest discover -s hosts
