@@ -28,6 +28,10 @@ fn if_columns(numbers: [u32]) -> Layout {
 
 fn one_at(column: u32, row: u32) -> List<u8> { number_at(if_entry([column, row]), 1) }
 
+fn ones_at(cells: [[u32; 2]]) -> List<List<u8>> { cells.map(cell => one_at(cell[0], cell[1])) }
+
+fn Walk.indexes(self) -> List<List<u32>> { @table().rows.map(row => row.index) }
+
 // Makes a request, and gives it this reply.
 fn Walk.exchange(edit self, response: Response) {
   expect @next_request(response.id) is :send(_)
@@ -81,6 +85,19 @@ test "a batch has to advance within itself, even after its columns end" {
   walk.exchange(Response { id: 1, bindings: [beyond, beyond, number_at([1, 3, 1, 1], 2)] })
   expect walk.next_request(2) == :failed(:not_advancing(Offender { column: 0, oid: [1, 3, 1, 1] }))
   expect not walk.table().is_complete
+}
+
+test "disorder beyond a column that has ended doesn't fail the longer columns" {
+  var walk = Walk.new(settings(4), if_columns([2, 8]))
+  bindings = ones_at([[2, 1], [8, 1], [2, 2], [9, 2], [2, 3], [9, 1], [2, 4], [9, 3]])
+  walk.exchange(Response { id: 1, bindings })
+  expect walk.next_request(2) == sends(2, bulk(4), [if_entry([2, 4])])
+
+  walk.exchange(Response { id: 2, bindings: ones_at([[2, 5], [3, 1], [3, 2], [3, 3]]) })
+  expect walk.next_request(3) == :complete and walk.table().is_complete
+  expect walk.indexes() == [[1], [2], [3], [4], [5]]
+  expect walk.cells()[0] == [present(1), present(1)]
+  for cells in walk.cells()[1..] { expect cells == [present(1), :missing] }
 }
 
 test "a reply with no values, or a get-next's with too few or too many, ends the walk" {
@@ -147,7 +164,7 @@ test "a reply spends the ids that got no answer too, and a refused id changes no
   expect walk.next_request(4) == sends(4, :get_next, [if_entry([2, 1])])
   expect walk.next_request(6) == :used_id
   expect walk.receive(Response { id: 4, bindings: [one_at(2, 2)] }.bytes()) == :accepted
-  expect walk.table().rows.map(row => row.index) == [[1], [2]]
+  expect walk.indexes() == [[1], [2]]
 }
 
 test "a reply of too-big spends its id" {
