@@ -9,7 +9,7 @@ must not panic
 import ./src/failure { Refusal, WalkError }
 import ./src/grid { Grid, Row }
 import ./src/layout { Layout, SetupError }
-import ./src/oid { precedes }
+import ./src/oid { lies_beyond, precedes }
 import ./src/protocol { Version }
 import ./src/reply { Binding, Reply, ReplyError, decode_reply }
 import ./src/request { Bulk, Operation, Request }
@@ -61,6 +61,11 @@ pub type Walk {
   }
   claim if @version is :v1 { @batch_size == 1 }
   claim if @awaited_id is some(id) { @current_ids.has(id) and not @spent_ids.has(id) }
+  // A walk never ends in an error because of an identifier that lies beyond its column.
+  claim if @failure is some(:not_advancing(offender) | :bad_key(offender)) {
+    offender.column < @grid.scans.size
+      and not lies_beyond(offender.oid, @grid.scans[offender.column].column)
+  }
 
 export fn Walk.new(settings: Settings, layout: Layout) -> Walk fails SetupError {
   claim if succeeds {

@@ -39,6 +39,11 @@ pub spec fn precedes(a: [u32], b: [u32]) -> Bool {
   if a[0] == b[0] { precedes(a[1..], b[1..]) } else { a[0] < b[0] }
 }
 
+// The identifier comes after every one that the column could hold, as `beyond_every_cell` shows.
+pub spec fn lies_beyond(oid: [u32], column: [u32]) -> Bool {
+  precedes(column, oid) and not column.is_prefix_of(oid)
+}
+
 pub proof fn order_is_strict(a: [u32], b: [u32]) {
   claim not (precedes(a, b) and precedes(b, a))
   claim precedes(a, b) or precedes(b, a) or a == b
@@ -60,4 +65,22 @@ pub proof fn past_every_cell(column: [u32], index: [u32], later: [u32]) {
   }
 
   if column.size > 0 and later.size > 0 { past_every_cell(column[1..], index, later[1..]) }
+}
+
+// "Beyond a column" means after every identifier that the column could hold.
+pub proof fn beyond_every_cell(oid: [u32], column: [u32]) {
+  claim lies_beyond(oid, column) == every index: List<u32> { precedes(column + index, oid) }
+
+  if lies_beyond(oid, column) {
+    prove every index: List<u32> { precedes(column + index, oid) } by {
+      order_is_strict(column, oid)
+      past_every_cell(column, index, oid)
+      order_is_strict(column + index, oid)
+    }
+  } else if column.is_prefix_of(oid) {
+    order_is_strict(oid, oid)
+    prove not precedes(column + oid[column.size..], oid)
+  } else {
+    prove not precedes(column + oid[..0], oid)
+  }
 }

@@ -26,6 +26,8 @@ data Device {
   is_v1: Bool,
   capacity: Count,  // How many values fit in a reply.
   truncates: Bool,  // Whether it cuts a batch short, or says that it's too big.
+  // What it gives in turn once it's past a column, in any order. A none leaves the true answer.
+  strays: List<Entry?>,
 }
 
 fn Entry.name(self) -> Oid { [1, 3, @column.number, @first.number, @second.number] }
@@ -33,6 +35,14 @@ fn Entry.name(self) -> Oid { [1, 3, @column.number, @first.number, @second.numbe
 // The first of several entries with the same name is the one that counts.
 fn Device.after(self, name: Oid) -> Entry? {
   @entries.filter(entry => entry.name() > name).min_by(entry => entry.name())
+}
+
+// A binding that lies beyond this column, and may look like a cell of another.
+fn Device.stray(self, column: u32, position: Size) -> List<u8>? {
+  if @strays.is_empty() { return none }
+  entry = try @strays[position % @strays.size]
+  name = if entry.column.number > column { entry.name() } else { [1, 4] + entry.name() }
+  number_at(name, entry.value)
 }
 
 data Question { is_bulk: Bool, id: i32, rounds: Int, names: List<Oid> }
@@ -64,14 +74,22 @@ fn Device.answer(self, packet: [u8]) -> List<u8> {
   question = read_question(packet) else panic("the request is malformed")
   empty = Response { version: if @is_v1 { 0 } else { 1 }, id: question.id }
 
-  var names = question.names, bindings = List<List<u8>>()
+  var names = copy question.names, bindings = List<List<u8>>()
   for _ in 0..question.rounds {
     for at in 0..names.size {
-      if @after(names[at]) is some(entry) {
+      next = @after(names[at])
+      if next is some(entry) {
         names[at] = entry.name()
-        bindings.push(number_at(entry.name(), entry.value))
       } else if @is_v1 {
         return Response { ..empty, status: 2, index: i32(at + 1) }.bytes()
+      }
+
+      column = question.names[at][2]
+      is_past = next is none or names[at][2] != column
+      if is_past and @stray(column, bindings.size) is some(stray) {
+        bindings.push(stray)
+      } else if next is some(entry) {
+        bindings.push(number_at(entry.name(), entry.value))
       } else {
         bindings.push(end_of_view_at(names[at]))
       }
@@ -109,7 +127,7 @@ fn Device.start_walk(self, columns: [Arc], batch_size: Count) -> Walk {
   )
 }
 
-test "a walk gives the device's table, however its replies are cut up or repeated" (
+test "a walk gives the device's table, however its replies are cut up, repeated or run on" (
   device: Device,
   columns: Columns,
   batch_size: Count,
