@@ -3,18 +3,18 @@
 ## Open questions
 - **Is a short counter with a high first byte negative?** It's read as a number without its leading zero, so `41 01 ff` is 255. A device that writes counters as signed numbers would mean 4294967295. The alternative is to call it `unreadable`. A counter that has all of its 4 or 8 bytes reads the same either way.
 - **Which versions of SNMP?** SPEC.md doesn't say. The library speaks v1 and v2c. Version 3 needs keys and clocks, and is left out.
-- **Does disorder past a column's end count as failing to advance?** A batch usually runs on into whatever follows a column. SPEC.md makes no exception, so disorder there ends the walk too, and leaves the longer columns of a sound table unfinished. The alternative is to ignore what a batch gives for a column once it has ended. A batch size of 1 reads only one identifier past the end.
 - **Should a walk have a limit on its rows?** SPEC.md gives none, so a device that invents new rows forever is walked until the daemon's own deadline.
 
 ## Rules that must always hold
 1. Values share a row only when their complete keys match, even if columns have gaps.
 2. No value that a walk accepted is lost, and a cell is only called missing once the device has passed over it.
-3. Identifiers are compared number by number, and a reply that fails to advance ends the walk with an error.
+3. Identifiers are compared number by number, and one that fails to advance ends the walk with an error, except as rule 9 says.
 4. Large counters keep every digit.
 5. A row's key is exactly what its identifier spells, with nothing dropped or guessed.
 6. A late, repeated, foreign or malformed packet never changes a table, as long as no other walk uses this walk's ids.
 7. No packet can crash the daemon.
 8. Whatever ids the daemon gives, a reply to one of a walk's requests is never taken for the answer to a different one.
+9. The order of identifiers beyond a column's end never changes the table or how the walk ends. This is the owner's reading of SPEC.md's rule on advancing, and the only exception to it.
 
 ## Other rules
 - A value of an unknown type, or one that doesn't fit its type, is returned as `unreadable` with its raw bytes, and the walk goes on. So is a no-such-object, no-such-instance or end of view that has content.
@@ -22,7 +22,7 @@
 - An index that doesn't fit the key fields ends the walk with `bad_key`.
 - After an error, the table has all that came before the offending identifier, even in the same reply. If the device was out of order, a cell that it skipped shows as missing.
 - A row exists only if some column has a value for it. A NULL is a value, while no-such-object and no-such-instance leave a gap.
-- An end of view ends its column whatever identifier it carries. A value for that column later in the reply fails to advance.
+- An end of view ends its column whatever identifier it carries.
 - Rows are in the order of their indexes, so a shorter `string` key comes before a longer one.
 - A reply with no values ends the walk with an error. So does a reply to a get-next that hasn't exactly one for each column asked. A batch may be cut short anywhere after its first value.
 - On "too big", a walk halves its batch down to 1, then halves the columns in a request down to 1, and then fails.

@@ -31,6 +31,8 @@ dist/c/racktables.h documents every type and call, and [rackpoll.c](hosts/c/rack
 
 Accepting a reply, even "too big", spends every id that the walk has sent, including those that got no answer. Given a spent id, `Walk_next_request` returns `used_id`, with nothing to send. The walk is unchanged, so an awaited reply is still awaited, and a fresh id goes on. Until a reply is accepted, you can ask again with the same id or any unspent one, and only the latest is awaited. Ids may come in any order. A walk that's complete or has failed says so, whatever the id.
 
+A batch often runs on past a column. Once a column has ended, by an identifier beyond it or by an end of view, whatever the reply gives later in its place is ignored if it lies beyond that column, in any order. "Beyond" means after every identifier that the column could hold. A later identifier that's in the column, or before it, fails to advance, and a later end of view is harmless.
+
 Free each step, table, text and walk with its `drop_` function. Set `capacity` to 0 in lists of your own. A walk is for one thread at a time, and separate walks share nothing. A call aborts the process if memory runs out or a `kind` isn't one of its constants, unless you make it inside `racktables_TRY`.
 
 | Key field | In the identifier | Key |
@@ -53,7 +55,7 @@ For single values such as uptime, use `encode_request` and `decode_reply`, and m
 - **Rows.** A row's key spells its whole index, with nothing dropped. Each cell holds only a value that came under exactly that column and index. Rows are in order, no index has two, and each has a value.
 - **Gaps.** Unless a reply reports an error or ends the walk with one, every value that it gives for a column's cells reaches the table. A cell is only missing once the walk has passed it or its column has ended, and a present or missing cell never changes. A complete table has no unread cells.
 - **Ends.** A column only moves to an identifier that the device gave for it. It only ends when the device gives one beyond it or an end of view, or answers a get-next with a "no such name" that blames it. A table is complete exactly when every column has ended with no error.
-- **Order.** Identifiers are compared number by number. An accepted reply of values that fails to advance ends the walk with an error, for good.
+- **Order.** Identifiers are compared number by number. An accepted reply of values that fails to advance ends the walk with an error, for good. The one exception is an identifier beyond its column, which never counts as failing to advance, wherever it comes.
 - **Errors.** An error status never fills a cell. "Too big" halves the batch, then the columns, and then ends the walk. Apart from that and the "no such name" above, every error status ends the walk, and is reported. A reply with no error status only ends the walk if it has the wrong number of values, fails to advance or has an index that the key reader refuses. The last two errors name the identifier and its column, and the values before it in the reply are kept.
 - **Counters.** A 32-bit or 64-bit counter is decoded whenever it fits its type, and is exactly the number that its bytes spell.
 - **Stray packets.** A packet is accepted exactly when it decodes and has the awaited id, version and community. Any other changes nothing.
@@ -69,7 +71,7 @@ The header from `stet release` lists the claims on each call. One from `stet bui
 - They're about the Stet source, and not the C that's generated around it. A `kind` from C is checked at run time.
 
 ## What's only tested
-- That a sound device's walk finishes with the right table. Generated devices are compared with a direct lookup.
+- That a sound device's walk finishes with the right table. Generated devices are compared with a direct lookup, whatever they give beyond a column and whatever ids they're asked with.
 - That a long walk's time is about linear in its requests, with a million ids in each of four orders.
 - That the key reader accepts every well-formed index, and gives each part its field's type.
 - Which settings and layouts `Walk_new` accepts, and which error it, `encode_request` or `decode_reply` gives for what it refuses.

@@ -188,8 +188,8 @@ export fn Walk.receive(edit self, packet: [u8]) -> Receipt {
 
   claim if decode_reply(packet) returns reply { @grid.only_gains_from(reply.bindings, old @grid) }
 
-  // Unless it ends the walk with an error, a reply advanced everywhere, and all its values are
-  // kept.
+  // Unless it ends the walk with an error, a reply advanced in each column until that ended, and
+  // stayed beyond it from then on. All its values are kept.
   claim if decode_reply(packet) returns reply and (old self).asked_columns() returns columns {
     if result is :accepted and reply.error_status == 0 and @failure is none {
       reply.bindings.size > 0
@@ -357,10 +357,6 @@ fn deal(edit grid: Grid, columns: [Size], bindings: [Binding]) fails WalkError {
     invariant grid.keeps_cells_of(old grid) and grid.only_gains_from(bindings, old grid)
     invariant all_advance(old grid, columns, bindings[..at])
     invariant stops_after(grid, old grid, columns, bindings[..at])
-    invariant every next in at..at + columns.size {
-      column = columns[next % columns.size]
-      grid.scans[column].is_at_end_of_view == has_ended_before(old grid, columns, bindings, next)
-    }
 
     grid.add(columns[at % columns.size], binding)
   }
@@ -439,14 +435,16 @@ spec fn only_moves_by(grid: Grid, earlier: Grid, columns: [Size], bindings: [Bin
   }
 }
 
-// Each column that was asked about has ended, or stands at the last identifier given for it.
+// Each column that was asked about has ended if the reply ended it, and otherwise stands at the
+// last identifier given for it.
 spec fn stops_after(grid: Grid, earlier: Grid, columns: [Size], bindings: [Binding]) -> Bool {
   require columns.size > 0, grid.scans.size == earlier.scans.size
   require every column in columns { column < grid.scans.size }
 
   every next in bindings.size..bindings.size + columns.size {
     scan = grid.scans[columns[next % columns.size]]
-    scan.is_at_end_of_view or scan.last == previous(earlier, columns, bindings, next)
+    scan.is_finished() == has_ended_before(earlier, columns, bindings, next)
+      and (scan.is_finished() or scan.last == previous(earlier, columns, bindings, next))
   }
 }
 
@@ -460,11 +458,22 @@ spec fn holds_all(grid: Grid, columns: [Size], bindings: [Binding]) -> Bool {
 spec fn all_advance(grid: Grid, columns: [Size], bindings: [Binding]) -> Bool {
   require columns.size > 0, every column in columns { column < grid.scans.size }
 
-  every at, binding in bindings {
-    binding.answer is :end_of_view
-      or (not has_ended_before(grid, columns, bindings, at)
-        and precedes(previous(grid, columns, bindings, at), binding.oid))
-  }
+  every at in 0..bindings.size { advances(grid, columns, bindings, at) }
+}
+
+// Until its column has ended, an identifier has to come after the one before it. From then on, it
+// only has to lie beyond the column.
+spec fn advances(grid: Grid, columns: [Size], bindings: [Binding], at: Int) -> Bool {
+  require 0 <= at < bindings.size
+  require columns.size > 0, every column in columns { column < grid.scans.size }
+
+  binding = bindings[at]
+  binding.answer is :end_of_view
+    or if has_ended_before(grid, columns, bindings, at) {
+      lies_beyond(binding.oid, grid.scans[columns[at % columns.size]].column)
+    } else {
+      precedes(previous(grid, columns, bindings, at), binding.oid)
+    }
 }
 
 // The error names one of the bindings and its column, and is true of that binding. Those before it
@@ -488,23 +497,22 @@ spec fn is_at_fault(
       and if failure is :bad_key(_) {
         earlier.has_bad_key(offender.column, binding)
       } else {
-        binding.answer is not :end_of_view
-          and (has_ended_before(earlier, columns, bindings, at)
-            or not precedes(previous(earlier, columns, bindings, at), binding.oid))
+        not advances(earlier, columns, bindings, at)
       }
   }
 }
 
-// The device had already reached the end of the view in this binding's column.
+// This binding's column had already ended, by an end of view or an identifier beyond it. One round
+// back is enough, since nothing else advances after those.
 spec fn has_ended_before(grid: Grid, columns: [Size], bindings: [Binding], at: Int) -> Bool {
   require 0 <= at < bindings.size + columns.size
   require columns.size > 0, every column in columns { column < grid.scans.size }
 
-  if at < columns.size {
-    grid.scans[columns[at]].is_at_end_of_view
-  } else {
-    bindings[at - columns.size].answer is :end_of_view
-  }
+  scan = grid.scans[columns[at % columns.size]]
+  if at < columns.size { return scan.is_finished() }
+
+  before = bindings[at - columns.size]
+  before.answer is :end_of_view or lies_beyond(before.oid, scan.column)
 }
 
 // What a binding has to come after: the identifier that was asked about, or the one a round

@@ -79,7 +79,7 @@ test "a reply that fails to advance ends the walk for good" {
   expect walk.cells() == [[present(1), :unread]] and not walk.table().is_complete
 }
 
-test "a batch has to advance within itself, even after its columns end" {
+test "a batch can't go back into a column that has ended" {
   var walk = Walk.new(settings(5), pair)
   beyond = number_at([1, 3, 5], 1)
   walk.exchange(Response { id: 1, bindings: [beyond, beyond, number_at([1, 3, 1, 1], 2)] })
@@ -98,6 +98,41 @@ test "disorder beyond a column that has ended doesn't fail the longer columns" {
   expect walk.indexes() == [[1], [2], [3], [4], [5]]
   expect walk.cells()[0] == [present(1), present(1)]
   for cells in walk.cells()[1..] { expect cells == [present(1), :missing] }
+}
+
+test "once a column has ended, what lies beyond it is ignored, and so is an end of view" {
+  end = end_of_view_at(if_entry([2, 1]))
+  rest: List<List<u8>> = each(
+    ones_at([[20, 1], [20, 1], [3, 1]]),
+    [end, one_at(3, 1)],
+    [one_at(3, 2), end, one_at(3, 1)],
+    [one_at(3, 1), helpers.binding(if_entry([3]), [0x81, 0]), end],
+  )
+
+  var walk = Walk.new(settings(4), if_columns([2]))
+  walk.exchange(Response { id: 1, bindings: [one_at(2, 1)] + rest })
+  expect walk.next_request(2) == :complete and walk.table().is_complete
+  expect walk.indexes() == [[1]]
+}
+
+test "once a column has ended, an identifier in it or before it still fails to advance" {
+  end = end_of_view_at(if_entry([2, 1]))
+  ending: List<List<u8>> =
+    each([one_at(3, 1)], [end], ones_at([[3, 2], [3, 1]]), [end, one_at(3, 1)])
+  oid = if_entry(each([2, 2], [1, 9], [2, 1], [2, 4294967295], [2], []))
+
+  var walk = Walk.new(settings(4), if_columns([2]))
+  walk.exchange(Response { id: 1, bindings: [one_at(2, 1)] + ending + [number_at(oid, 1)] })
+  expect walk.next_request(2) == :failed(:not_advancing(Offender { column: 0, oid }))
+  expect walk.indexes() == [[1]] and not walk.table().is_complete
+}
+
+test "what an ended column ignores fills no cell in another" {
+  var walk = Walk.new(settings(4), if_columns([2, 8]))
+  bindings = ones_at([[3, 1], [8, 1], [8, 7], [8, 2], [8, 3]])
+  walk.exchange(Response { id: 1, bindings })
+  expect walk.indexes() == [[1], [2]]
+  expect walk.next_request(2) == sends(2, bulk(4), [if_entry([8, 2])])
 }
 
 test "a reply with no values, or a get-next's with too few or too many, ends the walk" {

@@ -4,7 +4,7 @@ must not panic
 
 import ./failure { Offender, WalkError }
 import ./key { Key, KeyField, key_spelling, read_key }
-import ./oid { Oid, is_before, precedes }
+import ./oid { Oid, is_before, lies_beyond, precedes }
 import ./reply { Binding }
 import ./scan { Cell, Scan }
 
@@ -41,11 +41,13 @@ pub fn Grid.add(edit self, column: Size, binding: Binding) fails WalkError {
   proved require column < @scans.size
 
   spec before = old @scans[column]
-  spec advances = binding.answer is :end_of_view
-    or (not before.is_at_end_of_view and precedes(before.last, binding.oid))
+  spec is_beyond = lies_beyond(binding.oid, before.column)
+  spec is_in_order = binding.answer is :end_of_view
+    or if before.is_finished() { is_beyond } else { precedes(before.last, binding.oid) }
 
-  claim (fails :not_advancing(_)) == not advances
-  claim if fails failure and advances {
+  claim (fails :not_advancing(_)) == not is_in_order
+  claim if is_beyond { succeeds }
+  claim if fails failure and is_in_order {
     failure is :bad_key(_) and (old self).has_bad_key(column, binding)
   }
 
@@ -58,8 +60,10 @@ pub fn Grid.add(edit self, column: Size, binding: Binding) fails WalkError {
     scan = @scans[column]
     if binding.answer is :end_of_view {
       scan.is_at_end_of_view and scan.last == before.last and scan.values == before.values
+    } else if before.is_finished() {
+      identical(self, old self)
     } else {
-      not scan.is_at_end_of_view and scan.last == binding.oid
+      not scan.is_at_end_of_view and scan.last == binding.oid and scan.is_finished() == is_beyond
     }
   }
 
@@ -68,6 +72,7 @@ pub fn Grid.add(edit self, column: Size, binding: Binding) fails WalkError {
     other == column or identical(@scans[other], (old @scans)[other])
   }
 
+  if @scans[column].ignores(binding) { return }
   if not @scans[column].is_advanced_by(binding) {
     fail :not_advancing(Offender { column, oid: binding.oid })
   }

@@ -2,7 +2,7 @@
 
 must not panic
 
-import ./oid { Oid, is_before, precedes }
+import ./oid { Oid, is_before, lies_beyond, precedes }
 import ./reply { Binding }
 import ./value { Value }
 
@@ -35,10 +35,24 @@ pub fn Scan.is_finished(self) -> Bool {
   @is_at_end_of_view or not @last.starts_with(@column)
 }
 
-// Returns true if the binding comes after all that the device has given. An end of view does,
-// whatever identifier it carries.
+// Returns true for an identifier beyond a column that has already ended. A batch runs on into
+// whatever follows a column, and the order there says nothing about the table.
+pub fn Scan.ignores(self, binding: Binding) -> Bool {
+  @is_finished()
+    and binding.answer is not :end_of_view
+    and is_before(@column, binding.oid)
+    and not binding.oid.starts_with(@column)
+}
+
+// Returns true if the column hasn't ended, and the binding comes after all that the device has
+// given. An end of view always advances, whatever identifier it carries.
 pub fn Scan.is_advanced_by(self, binding: Binding) -> Bool {
-  binding.answer is :end_of_view or (not @is_at_end_of_view and is_before(@last, binding.oid))
+  claim if not @is_finished() and lies_beyond(binding.oid, @column) { result } by {
+    oid.beyond_every_cell(binding.oid, @column)
+    prove @last == @column + @last[@column.size..]
+  }
+
+  binding.answer is :end_of_view or (not @is_finished() and is_before(@last, binding.oid))
 }
 
 // Returns the index of the cell that a binding fills, or none if it has no value for this column.
@@ -56,6 +70,7 @@ pub fn Scan.advance(edit self, binding: Binding) {
   claim @column == old @column
   claim @is_at_end_of_view == (binding.answer is :end_of_view)
   claim @last == if binding.answer is :end_of_view { old @last } else { binding.oid }
+  claim @is_finished() == (binding.answer is :end_of_view or lies_beyond(binding.oid, @column))
 
   claim @holds(binding) and @keeps_cells_of(old self) and @only_gains_from([binding], old self)
 

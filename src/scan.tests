@@ -41,7 +41,7 @@ test "only a later identifier advances" {
   expect not after([]).is_advanced_by(found([1, 3, 1], 1))
 }
 
-test "nothing but another end follows the end of the view" {
+test "nothing but another end advances after the end of the view" {
   expect after([end]).is_advanced_by(end)
   expect not after([end]).is_advanced_by(found([1, 3, 1, 1], 1))
 }
