@@ -52,8 +52,8 @@ For single values such as uptime, use `encode_request` and `decode_reply`, and m
 - **Replies.** A packet decodes exactly when it's one whole v1 or v2c reply, with an id that fits in 32 bits and an error status and index that fit in 64. Its id, community, error, identifiers and values are then the ones that its bytes spell, in order, with none left out. A value is `unreadable` only if its type is unknown or it doesn't fit it.
 - **Requests.** Every valid request is encoded, and its bytes say exactly what was asked. A walk asks for what follows the last identifier in each of its first unfinished columns, as many as the request may have. Version 1 always asks with get-next. A walk always has a request to send for an unspent id, until it's complete or a reply has ended it with an error.
 - **Ids.** Accepting a reply spends every id that the walk has sent, for good, and nothing else spends one. A walk that isn't over refuses exactly the spent ids, and a refusal changes nothing. A spent id is never awaited, and what a walk asks can't change while an id that it sent is unspent. So a reply to one of its requests can't pass for the answer to a different one.
-- **Rows.** A row's key spells its whole index, with nothing dropped. Each cell holds only a value that came under exactly that column and index. Rows are in order, no index has two, and each has a value.
-- **Gaps.** Unless a reply reports an error or ends the walk with one, every value that it gives for a column's cells reaches the table. A cell is only missing once the walk has passed it or its column has ended, and a present or missing cell never changes. A complete table has no unread cells.
+- **Rows.** A row's key spells its whole index, with nothing dropped. Each cell holds only a value that came under exactly that column and index, and in that column's place in the reply. Rows are in order, no index has two, and each has a value.
+- **Gaps.** Unless a reply reports an error or ends the walk with one, every value that it gives in a column's place for that column's cells reaches the table. A cell is only missing once the walk has passed it or its column has ended, and a present or missing cell never changes. A complete table has no unread cells.
 - **Ends.** A column only moves to an identifier that the device gave for it. It only ends when the device gives one beyond it or an end of view, or answers a get-next with a "no such name" that blames it. A table is complete exactly when every column has ended with no error.
 - **Order.** Identifiers are compared number by number. An accepted reply of values that fails to advance ends the walk with an error, for good. The one exception is an identifier beyond its column, which never counts as failing to advance, wherever it comes.
 - **Errors.** An error status never fills a cell. "Too big" halves the batch, then the columns, and then ends the walk. Apart from that and the "no such name" above, every error status ends the walk, and is reported. A reply with no error status only ends the walk if it has the wrong number of values, fails to advance or has an index that the key reader refuses. The last two errors name the identifier and its column, and the values before it in the reply are kept.

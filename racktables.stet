@@ -205,6 +205,13 @@ export fn Walk.receive(edit self, packet: [u8]) -> Receipt {
     }
   }
 
+  // What's given in one column's place, even past its end, never fills a cell in another.
+  claim if decode_reply(packet) returns reply and (old self).asked_columns() returns columns {
+    if result is :accepted {
+      only_gains_in_place(@grid, old @grid, columns, reply.bindings)
+    }
+  }
+
   // The next request resumes where this reply stopped.
   claim if decode_reply(packet) returns reply and (old self).asked_columns() returns columns {
     if result is :accepted and reply.error_status == 0 and @failure is none {
@@ -350,6 +357,7 @@ fn deal(edit grid: Grid, columns: [Size], bindings: [Binding]) fails WalkError {
   claim if succeeds { holds_all(grid, columns, bindings) }
   claim if succeeds { all_advance(old grid, columns, bindings) }
   claim only_moves_by(grid, old grid, columns, bindings)
+  claim only_gains_in_place(grid, old grid, columns, bindings)
   claim if succeeds { stops_after(grid, old grid, columns, bindings) }
   claim if fails failure { is_at_fault(failure, grid, old grid, columns, bindings) }
 
@@ -432,6 +440,26 @@ spec fn only_moves_by(grid: Grid, earlier: Grid, columns: [Size], bindings: [Bin
       and (scan.is_at_end_of_view == before.is_at_end_of_view or any at, binding in bindings {
         columns[at % columns.size] == column and binding.answer is :end_of_view
       })
+  }
+}
+
+// Each value that's new came in its own column's place in the reply, under its cell's identifier.
+spec fn only_gains_in_place(
+  grid: Grid,
+  earlier: Grid,
+  columns: [Size],
+  bindings: [Binding],
+) -> Bool {
+  require columns.size > 0
+
+  grid.scans.size == earlier.scans.size and every column, scan in grid.scans {
+    every index, value in scan.values {
+      earlier.scans[column].values.get(index) == value or any at, binding in bindings {
+        columns[at % columns.size] == column
+          and binding.oid == scan.column + index
+          and binding.answer == :found(value)
+      }
+    }
   }
 }
 
