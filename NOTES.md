@@ -1,9 +1,7 @@
 # Notes
 
 ## Open questions
-- **Is a short counter with a high first byte negative?** It's read as a number without its leading zero, so `41 01 ff` is 255. A device that writes counters as signed numbers would mean 4294967295. The alternative is to call it `unreadable`. A counter that has all of its 4 or 8 bytes reads the same either way.
-- **Which versions of SNMP?** SPEC.md doesn't say. The library speaks v1 and v2c. Version 3 needs keys and clocks, and is left out.
-- **Should a walk have a limit on its rows?** SPEC.md gives none, so a device that invents new rows forever is walked until the daemon's own deadline.
+None.
 
 ## Rules that must always hold
 1. Values share a row only when their complete keys match, even if columns have gaps.
@@ -18,7 +16,6 @@
 
 ## Other rules
 - A value of an unknown type, or one that doesn't fit its type, is returned as `unreadable` with its raw bytes, and the walk goes on. So is a no-such-object, no-such-instance or end of view that has content.
-- A tag of several bytes, or a number over 32 bits in the identifier that names a value, makes the whole packet damaged, even past a column's end. The walk goes on waiting.
 - An index that doesn't fit the key fields ends the walk with `bad_key`.
 - After an error, the table has all that came before the offending identifier, even in the same reply. If the device was out of order, a cell that it skipped shows as missing.
 - A row exists only if some column has a value for it. A NULL is a value, while no-such-object and no-such-instance leave a gap.
@@ -27,7 +24,6 @@
 - A reply with no values ends the walk with an error. So does a reply to a get-next that hasn't exactly one for each column asked. A batch may be cut short anywhere after its first value.
 - On "too big", a walk halves its batch down to 1, then halves the columns in a request down to 1, and then fails.
 - Version 1, and a batch size of 1, ask with get-next, where "no such name" ends the column that it blames. Any other error status ends the walk.
-- Version 1 can't carry 64-bit counters, so devices skip them and those cells are missing.
-- Padded lengths and numbers are accepted, as is an unsigned number without its leading zero. Bytes left over in a packet make it damaged.
+- Padded lengths and numbers are accepted, as is any unsigned number without its leading zero. Bytes left over in a packet make it damaged.
 - The library only reads: it has no set requests or traps.
 - rackpoll exits with 0 only if the table is complete and all of it was written. It refuses a port number outside 1 to 65535.

@@ -48,6 +48,13 @@ Free each step, table, text and walk with its `drop_` function. Set `capacity` t
 
 For single values such as uptime, use `encode_request` and `decode_reply`, and match the reply's id yourself. `parse_oid`, `format_oid`, `format_value`, `format_key_part` and each error's `_message` convert from and to text.
 
+## Limits
+- Only v1 and v2c are spoken. Version 1 can't carry 64-bit counters, so devices skip them, and those cells are missing even in a complete table.
+- A short counter is unsigned, so `41 01 ff` is 255, even from a device that meant 4294967295.
+- A walk has no limit on rows, and remembers every id that it has sent. Your own deadline has to end an endless one.
+- A tag of several bytes, or a number over 32 bits in the identifier that names a value, makes the whole packet damaged, even past a column's end. The walk goes on waiting.
+- One walk can't know another's ids, which is why they should share a counter. If two walks use the same id, a late or repeated reply to one can pass for the answer to the other. It can end a column early, so that a "complete" table lacks values.
+
 ## What's proved
 - **Replies.** A packet decodes exactly when it's one whole v1 or v2c reply, with an id that fits in 32 bits and an error status and index that fit in 64. Its id, community, error, identifiers and values are then the ones that its bytes spell, in order, with none left out. A value is `unreadable` only if its type is unknown or it doesn't fit it.
 - **Requests.** Every valid request is encoded, and its bytes say exactly what was asked. A walk asks for what follows the last identifier in each of its first unfinished columns, as many as the request may have. Version 1 always asks with get-next. A walk always has a request to send for an unspent id, until it's complete or a reply has ended it with an error.
@@ -67,7 +74,6 @@ The header from `stet release` lists the claims on each call. One from `stet bui
 - What bytes spell is defined in [src/wire.stet](src/wire.stet), and by each `is_spelled_by`. That those match the RFCs is only tested, with samples from another encoder.
 - Each claim is about one call. That a whole walk finishes is only tested.
 - Damage that leaves a packet well formed can't be seen.
-- One walk can't know another's ids. If two walks use the same id, a late or repeated reply to one can pass for the answer to the other. It can end a column early, so that a "complete" table lacks values.
 - They're about the Stet source, and not the C that's generated around it. A `kind` from C is checked at run time.
 
 ## What's only tested
