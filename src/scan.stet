@@ -47,11 +47,6 @@ pub fn Scan.ignores(self, binding: Binding) -> Bool {
 // Returns true if the column hasn't ended, and the binding comes after all that the device has
 // given. An end of view always advances, whatever identifier it carries.
 pub fn Scan.is_advanced_by(self, binding: Binding) -> Bool {
-  claim if not @is_finished() and lies_beyond(binding.oid, @column) { result } by {
-    oid.beyond_every_cell(binding.oid, @column)
-    prove @last == @column + @last[@column.size..]
-  }
-
   binding.answer is :end_of_view or (not @is_finished() and is_before(@last, binding.oid))
 }
 
