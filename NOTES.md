@@ -10,9 +10,12 @@ None.
 4. Large counters keep every digit.
 5. A row's key is exactly what its identifier spells, with nothing dropped or guessed.
 6. A late, repeated, foreign or malformed packet never changes a table, as long as no other walk uses this walk's ids.
-7. No packet can crash the daemon.
+7. No packet can crash the daemon, and nor can any polls, roles or times.
 8. Whatever ids the daemon gives, a reply to one of a walk's requests is never taken for the answer to a different one.
 9. The order of identifiers beyond a column's end never changes the table or how the walk ends. This is the owner's reading of SPEC.md's rule on advancing, and the only exception to it.
+10. An increase is exactly what that row's counter gained between its two readings, provided it kept to its ceiling, wasn't cleared and didn't pass 64 bits.
+11. No increase is given across a restart, or a change of marker.
+12. Two polls' rows pair only when their whole keys match, and comparing changes neither poll.
 
 ## Other rules
 - A value of an unknown type, or one that doesn't fit its type, is returned as `unreadable` with its raw bytes, and the walk goes on. So is a no-such-object, no-such-instance or end of view that has content.
@@ -26,4 +29,7 @@ None.
 - Version 1, and a batch size of 1, ask with get-next, where "no such name" ends the column that it blames. Any other error status ends the walk.
 - Padded lengths and numbers are accepted, as is any unsigned number without its leading zero. Bytes left over in a packet make it damaged.
 - The library only reads: it has no set requests or traps.
-- rackpoll exits with 0 only if the table is complete and all of it was written. It refuses a port number outside 1 to 65535.
+- A comparison that's wrong in several ways is refused for the first of these: layouts, the number of roles, a ceiling, times. The two walks' versions and communities may differ.
+- Markers are compared by type and value, so the integer 1 differs from the gauge 1.
+- rackpoll exits with 0 only if the table is complete and all of it was written, and for `traffic` that takes both walks. It refuses a port number outside 1 to 65535.
+- `traffic` takes its seconds as plain digits, and a port's name from ifDescr, as `ports` does. It goes on after a walk that fails, but stops at once if it can't read an uptime. An uptime has to be the time ticks of sysUpTime.0.
