@@ -6,6 +6,7 @@
 
 must not panic
 
+import ./src/comparison { CompareError, Comparison, Role }
 import ./src/failure { Refusal, WalkError }
 import ./src/grid { Grid, Row }
 import ./src/layout { Layout, SetupError }
@@ -13,6 +14,7 @@ import ./src/oid { lies_beyond, precedes }
 import ./src/protocol { Version }
 import ./src/reply { Binding, Reply, ReplyError, decode_reply }
 import ./src/request { Bulk, Operation, Request }
+import ./src/timing { Timing }
 
 pub data Settings {
   version: Version,
@@ -266,6 +268,25 @@ export fn Walk.table(self) -> Table {
   }
 
   Table { rows: @grid.rows(), is_complete: @is_complete() }
+}
+
+// Compares two polls of one table, and gives each counter's increase, or why there's none. A poll
+// is what a walk has read, complete or not, with its timing. There's a role for each column.
+export fn compare_polls(
+  earlier: Walk,
+  earlier_timing: Timing,
+  later: Walk,
+  later_timing: Timing,
+  roles: [Role],
+) -> Comparison fails CompareError {
+  comparison.check(earlier.grid, earlier_timing, later.grid, later_timing, roles)
+
+  span = timing.unbroken_span(earlier_timing, later_timing)
+  Comparison {
+    interval_ms: timing.interval(earlier_timing, later_timing),
+    is_complete: earlier.is_complete() and later.is_complete(),
+    rows: comparison.compare_rows(earlier.grid, later.grid, roles, span),
+  }
 }
 
 fn Walk.is_complete(self) -> Bool {

@@ -115,12 +115,13 @@ pub fn Grid.rows(self) -> List<Row> {
     prove is_before(indexes[at - 1], indexes[at])
   }
 
-  indexes.map(index => Row {
-    index,
-    key: @keys[index],
-    cells: @scans.map(scan => scan.cell(index)),
-  })
+  indexes.map(index => Row { index, key: @keys[index], cells: @cells(index) })
 }
+
+// Returns what each column has at an index, whether or not there's a row for it.
+pub fn Grid.cells(self, index: [u32]) -> List<Cell> { @scans.map(scan => scan.cell(index)) }
+
+pub fn Grid.columns(self) -> List<Oid> { @scans.map(scan => scan.column) }
 
 // The binding has a value for this column, under an index that the key fields don't fit.
 pub spec fn Grid.has_bad_key(self, column: Size, binding: Binding) -> Bool {
