@@ -126,6 +126,76 @@ static void test_walk(void) {
   racktables_drop_Table(&table);
 }
 
+// A walk that has read one reply, in which the counter is this much below the largest.
+static racktables_Walk walk_short_by(uint8_t amount) {
+  uint8_t packet[sizeof reply];
+  memcpy(packet, reply, sizeof reply);
+  packet[sizeof reply - 1] -= amount;
+
+  racktables_WalkOrSetupError made = start(10);
+  EXPECT(exchange(&made.ok, 7, packet) == racktables_Receipt_accepted);
+  return made.ok;
+}
+
+static void test_comparison(void) {
+  racktables_Walk earlier = walk_short_by(11), later = walk_short_by(0);
+  racktables_Timing first = {0, 500, 100000}, second = {10000, 10500, 101000};
+  racktables_Role roles[] = {{.kind = racktables_Role_counter, .counter = 2}, {.kind = racktables_Role_plain}};
+
+  racktables_ComparisonOrCompareError result =
+    racktables_compare_polls(&earlier, &first, &later, &second, (racktables_RoleSlice){NULL, 0});
+  EXPECT(result.kind == racktables_ComparisonOrCompareError_failed);
+  EXPECT(says(racktables_CompareError_message(&result.failed), "there has to be exactly one role for each column"));
+
+  // A comparison outlives its walks.
+  result = racktables_compare_polls(&earlier, &first, &later, &second, (racktables_RoleSlice){roles, 2});
+  racktables_drop_Walk(&earlier);
+  racktables_drop_Walk(&later);
+  EXPECT(result.kind == racktables_ComparisonOrCompareError_ok);
+  EXPECT(result.ok.interval_ms == 10000 && !result.ok.is_complete && result.ok.rows.size == 1);
+
+  racktables_ComparedRow *row = &result.ok.rows.data[0];
+  EXPECT(says(racktables_format_key_part(&row->key.data[0]), "10.0.0.1"));
+  racktables_ComparedCell *counter = &row->cells.data[0], *plain = &row->cells.data[1];
+  EXPECT(plain->kind == racktables_ComparedCell_later && plain->later.kind == racktables_Cell_unread);
+  EXPECT(counter->kind == racktables_ComparedCell_change);
+  EXPECT(counter->change.kind == racktables_Change_increase && counter->change.increase == 11);
+
+  racktables_TextOrNone rate = racktables_format_change(&counter->change, result.ok.interval_ms);
+  EXPECT(rate.is_some && says(rate.value, "1.100"));
+  EXPECT(!racktables_format_change(&counter->change, 0).is_some);
+  racktables_drop_Comparison(&result.ok);
+}
+
+// Any call that panicked would abort this program.
+static void test_extreme_times_and_ceilings(void) {
+  const int64_t times[] = {INT64_MIN, -1, 0, 42949672950, INT64_MAX};
+  const uint64_t ceilings[] = {0, 1, UINT64_MAX};
+  racktables_Walk earlier = walk_short_by(255), later = walk_short_by(0);
+
+  for (int n = 0; n < 5 * 5 * 5 * 5 * 3; n++) {
+    racktables_Timing first = {times[n % 5], times[n / 5 % 5], 0};
+    racktables_Timing second = {times[n / 25 % 5], times[n / 125 % 5], UINT32_MAX};
+    racktables_Role roles[] = {{.kind = racktables_Role_counter, .counter = ceilings[n / 625]}, {.kind = racktables_Role_plain}};
+    bool is_valid = roles[0].counter > 0 && first.began_ms <= first.ended_ms && first.ended_ms < second.began_ms &&
+                    second.began_ms <= second.ended_ms;
+
+    racktables_ComparisonOrCompareError result =
+      racktables_compare_polls(&earlier, &first, &later, &second, (racktables_RoleSlice){roles, 2});
+    EXPECT((result.kind == racktables_ComparisonOrCompareError_ok) == is_valid);
+    if (!is_valid) continue;
+
+    EXPECT(result.ok.interval_ms == (uint64_t)second.began_ms - (uint64_t)first.began_ms);
+    racktables_TextOrNone text = racktables_format_change(&result.ok.rows.data[0].cells.data[0].change, result.ok.interval_ms);
+    EXPECT(text.is_some);
+    racktables_drop_TextOrNone(&text);
+    racktables_drop_Comparison(&result.ok);
+  }
+
+  racktables_drop_Walk(&earlier);
+  racktables_drop_Walk(&later);
+}
+
 // Any call that panicked would abort this program.
 static void test_every_one_byte_change(void) {
   for (size_t at = 0; at < sizeof reply; at++) {
@@ -149,5 +219,7 @@ int main(void) {
   test_single_request();
   test_single_reply();
   test_walk();
+  test_comparison();
+  test_extreme_times_and_ceilings();
   test_every_one_byte_change();
 }
