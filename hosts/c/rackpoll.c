@@ -54,16 +54,20 @@ static void put(FILE *out, racktables_Text text, char after) {
   racktables_drop_Text(&text);
 }
 
+static void print_key(racktables_KeyPartList key) {
+  for (size_t k = 0; k < key.size; k++) put(stdout, racktables_format_key_part(&key.data[k]), '\t');
+}
+
+static void print_cell(const racktables_Cell *cell, char after) {
+  if (cell->kind == racktables_Cell_present) put(stdout, racktables_format_value(&cell->present), after);
+  else printf("%c%c", cell->kind == racktables_Cell_missing ? '-' : '?', after);
+}
+
 static void print_table(const racktables_Table *table) {
   for (size_t r = 0; r < table->rows.size; r++) {
     const racktables_Row *row = &table->rows.data[r];
-    for (size_t k = 0; k < row->key.size; k++) put(stdout, racktables_format_key_part(&row->key.data[k]), '\t');
-    for (size_t c = 0; c < row->cells.size; c++) {
-      const racktables_Cell *cell = &row->cells.data[c];
-      char after = c + 1 < row->cells.size ? '\t' : '\n';
-      if (cell->kind == racktables_Cell_present) put(stdout, racktables_format_value(&cell->present), after);
-      else printf("%c%c", cell->kind == racktables_Cell_missing ? '-' : '?', after);
-    }
+    print_key(row->key);
+    for (size_t c = 0; c < row->cells.size; c++) print_cell(&row->cells.data[c], c + 1 < row->cells.size ? '\t' : '\n');
   }
 }
 
@@ -73,8 +77,17 @@ static int64_t now_ms(void) {
   return (int64_t)now.tv_sec * 1000 + now.tv_nsec / 1000000;
 }
 
-// Sends a request until the walk accepts a reply. Returns false, with errno set, if none comes.
-static bool exchange(int device, racktables_Walk *walk, racktables_U8List request) {
+// All requests share one counter, so that a late reply can't pass for another's.
+static int32_t next_id(void) {
+  static uint32_t last_id;
+  return (int32_t)(++last_id & INT32_MAX);
+}
+
+// Returns true if the packet is the reply that `reader` is waiting for.
+typedef bool Accepts(void *reader, racktables_Bytes packet);
+
+// Sends a request until a reply is accepted. Returns false, with errno set, if none comes.
+static bool exchange(int device, racktables_U8List request, Accepts *accepts, void *reader) {
   static uint8_t packet[65536];
   for (int try = 0; try < TRIES; try++) {
     if (send(device, request.data, request.size, 0) < 0) return false;
@@ -86,10 +99,7 @@ static bool exchange(int device, racktables_Walk *walk, racktables_U8List reques
       if (ready == 0) break;
       ssize_t size = ready < 0 ? -1 : recv(device, packet, sizeof packet, 0);
       if (size < 0) return false;
-
-      racktables_Receipt receipt = racktables_Walk_receive(walk, (racktables_Bytes){packet, (size_t)size});
-      if (receipt.kind == racktables_Receipt_accepted) return true;
-      if (receipt.kind == racktables_Receipt_undecodable) put(stderr, racktables_ReplyError_message(receipt.undecodable), '\n');
+      if (accepts(reader, (racktables_Bytes){packet, (size_t)size})) return true;
     }
   }
 
@@ -97,16 +107,45 @@ static bool exchange(int device, racktables_Walk *walk, racktables_U8List reques
   return false;
 }
 
-static void run(int device, racktables_Walk *walk) {
-  static uint32_t last_id;
+static bool walk_accepts(void *walk, racktables_Bytes packet) {
+  racktables_Receipt receipt = racktables_Walk_receive(walk, packet);
+  if (receipt.kind == racktables_Receipt_undecodable) put(stderr, racktables_ReplyError_message(receipt.undecodable), '\n');
+  return receipt.kind == racktables_Receipt_accepted;
+}
+
+// Walks as far as the device allows. Returns false, and makes no walk, if it can't be started.
+static bool run(int device, const racktables_Settings *settings, const racktables_Layout *layout, racktables_Walk *walk) {
+  racktables_WalkOrSetupError made = racktables_Walk_new(settings, layout);
+  if (made.kind == racktables_WalkOrSetupError_failed) {
+    put(stderr, racktables_SetupError_message(&made.failed), '\n');
+    return false;
+  }
+
+  *walk = made.ok;
   for (bool goes_on = true; goes_on;) {
-    racktables_Step step = racktables_Walk_next_request(walk, (int32_t)(++last_id & INT32_MAX));
-    goes_on = step.kind == racktables_Step_send && exchange(device, walk, step.send);
+    racktables_Step step = racktables_Walk_next_request(walk, next_id());
+    goes_on = step.kind == racktables_Step_send && exchange(device, step.send, walk_accepts, walk);
     if (step.kind == racktables_Step_send && !goes_on) perror("no reply");
     if (step.kind == racktables_Step_failed) put(stderr, racktables_WalkError_message(&step.failed), '\n');
     if (step.kind == racktables_Step_used_id) fputs("the walk has used every request id\n", stderr);
     racktables_drop_Step(&step);
   }
+
+  return true;
+}
+
+// Returns true if the table is complete.
+static bool show_table(int device, const racktables_Settings *settings, const Known *known) {
+  racktables_Walk walk;
+  if (!run(device, settings, &known->layout, &walk)) return false;
+
+  racktables_Table table = racktables_Walk_table(&walk);
+  puts(known->heading);
+  print_table(&table);
+  bool is_complete = table.is_complete;
+  racktables_drop_Table(&table);
+  racktables_drop_Walk(&walk);
+  return is_complete;
 }
 
 // Returns a socket that only hears from this device, or else says why not and returns -1.
@@ -157,21 +196,8 @@ int main(int argc, char **argv) {
     .batch_size = BATCH_SIZE,
   };
 
-  racktables_WalkOrSetupError walk = racktables_Walk_new(&settings, &known->layout);
-  if (walk.kind == racktables_WalkOrSetupError_failed) {
-    put(stderr, racktables_SetupError_message(&walk.failed), '\n');
-    return 1;
-  }
-
-  run(device, &walk.ok);
+  bool is_complete = show_table(device, &settings, known);
   close(device);
-
-  racktables_Table table = racktables_Walk_table(&walk.ok);
-  puts(known->heading);
-  print_table(&table);
-  int status = table.is_complete ? 0 : 1;
-  racktables_drop_Table(&table);
-  racktables_drop_Walk(&walk.ok);
 
   // The flush alone wouldn't report an earlier write that failed.
   if (fflush(stdout) != 0 || ferror(stdout)) {
@@ -179,5 +205,5 @@ int main(int argc, char **argv) {
     return 1;
   }
 
-  return status;
+  return is_complete ? 0 : 1;
 }
