@@ -7,7 +7,7 @@ import bisect
 import socket
 import sys
 
-GET_BULK = 0xA5
+GET, GET_BULK = 0xA0, 0xA5
 MAX_BINDING_BYTES = 1400
 
 
@@ -55,10 +55,13 @@ def read_identifier(content):
 
 MIB_2 = (1, 3, 6, 1, 2, 1)
 NAME, STATUS, BYTES_IN = (*MIB_2, 2, 2, 1, 2), (*MIB_2, 2, 2, 1, 8), (*MIB_2, 31, 1, 1, 1, 6)
+BYTES_OUT, BYTES_IN_32, BYTES_OUT_32 = (*MIB_2, 31, 1, 1, 1, 10), (*MIB_2, 2, 2, 1, 10), (*MIB_2, 2, 2, 1, 16)
+UPTIME = (*MIB_2, 1, 3, 0)
 NEIGHBOR, OUTPUT = (*MIB_2, 4, 22, 1, 2), (*MIB_2, 33, 1, 4, 4, 1)
 CHECK = (1, 3, 6, 1, 4, 1, 8072, 1, 3, 2, 3, 1, 1)
 
 RACK = {
+    UPTIME: number(24 * 60 * 60 * 100, 0x43),
     (*NAME, 1): octets(b"uplink"),
     (*NAME, 2): octets(b"nas"),
     (*NAME, 10): octets(b"camera"),
@@ -68,6 +71,8 @@ RACK = {
     (*STATUS, 10): number(1),
     (*BYTES_IN, 1): number(2**64 - 1, 0x46),
     (*BYTES_IN, 10): number(2**53 + 1, 0x46),
+    (*BYTES_OUT, 1): number(7000, 0x46),
+    (*BYTES_OUT, 10): number(300, 0x46),
     (*NEIGHBOR, 1, 192, 168, 0, 9): octets(bytes.fromhex("001b21abcdef")),
     (*NEIGHBOR, 1, 192, 168, 0, 10): octets(bytes.fromhex("001b21000102")),
     (*OUTPUT, 2, 1): number(230),
@@ -89,7 +94,7 @@ class Agent:
                 return self.names[at]
 
     def replies(self, request):
-        """Returns the datagrams to send back for a get-next or a get-bulk."""
+        """Returns the datagrams to send back for a get, a get-next or a get-bulk."""
         (_, version), (_, community), (kind, body) = split(split(request)[0][1])
         (_, request_id), _, (_, repetitions), (_, asked) = split(body)
         if community != b"public":
@@ -101,6 +106,12 @@ class Agent:
 
         is_v1 = version == b"\0"
         names = [read_identifier(split(binding)[0][1]) for _, binding in split(asked)]
+        if kind == GET:
+            absent = [at for at, name in enumerate(names) if name not in self.values]
+            if absent and is_v1:
+                return reply(asked, status=2, index=absent[0] + 1)
+            return reply(b"".join(element(0x30, identifier(name) + self.values.get(name, b"\x80\0")) for name in names))
+
         bindings = b""
         for _ in range(int.from_bytes(repetitions, "big") if kind == GET_BULK else 1):
             for at, name in enumerate(names):

@@ -19,7 +19,7 @@ PORTS = HEADING + (
 def poll_into(out, agent, table, version="v2c", community="public"):
     """Runs rackpoll with its output in `out`, and returns its exit status and errors."""
     with listen(0, timeout=0.05) as listener:
-        command = ["tmp/rackpoll", "127.0.0.1", str(listener.getsockname()[1]), version, community, table]
+        command = ["tmp/rackpoll", "127.0.0.1", str(listener.getsockname()[1]), version, community, *table.split(" ")]
         with subprocess.Popen(command, stdout=out, stderr=subprocess.PIPE, text=True) as process:
             while process.poll() is None:
                 try:

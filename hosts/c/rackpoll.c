@@ -1,5 +1,5 @@
-// Reads one table from a device over UDP, and prints it with tabs between its columns. This program
-// keeps the socket and the timer, and the library does the rest.
+// Reads one table from a device over UDP, or its traffic from two polls, and prints it with tabs
+// between its columns. This program keeps the socket and the timer, and the library does the rest.
 #define _POSIX_C_SOURCE 200809L
 #include <errno.h>
 #include <netdb.h>
@@ -12,7 +12,7 @@
 #include <unistd.h>
 #include "racktables.h"
 
-enum { BATCH_SIZE = 20, TRIES = 3, TIMEOUT_MS = 1000 };
+enum { BATCH_SIZE = 20, TRIES = 3, TIMEOUT_MS = 1000, MAX_WAIT_SECONDS = 3600 };
 
 // These make lists that the library reads in place, so their capacity is 0.
 #define LIST(type, ...) {(type[]){__VA_ARGS__}, sizeof((type[]){__VA_ARGS__}) / sizeof(type), 0}
@@ -48,6 +48,27 @@ static const Known known_tables[] = {
   }},
 };
 
+// A port's name, and then its bytes in and out, with the most that either can gain in a second.
+typedef struct {
+  racktables_Layout layout;
+  uint64_t ceiling;
+} Traffic;
+
+static const Traffic traffic_by_version[] = {
+  [racktables_Version_v1] = {{
+    .key = KEY(FIELD(number)),
+    .columns = COLUMNS(OID(1, 3, 6, 1, 2, 1, 2, 2, 1, 2),        // ifDescr
+                       OID(1, 3, 6, 1, 2, 1, 2, 2, 1, 10),       // ifInOctets
+                       OID(1, 3, 6, 1, 2, 1, 2, 2, 1, 16)),      // ifOutOctets
+  }, 150000000},
+  [racktables_Version_v2c] = {{
+    .key = KEY(FIELD(number)),
+    .columns = COLUMNS(OID(1, 3, 6, 1, 2, 1, 2, 2, 1, 2),        // ifDescr
+                       OID(1, 3, 6, 1, 2, 1, 31, 1, 1, 1, 6),    // ifHCInOctets
+                       OID(1, 3, 6, 1, 2, 1, 31, 1, 1, 1, 10)),  // ifHCOutOctets
+  }, 50000000000},
+};
+
 // Prints a text from the library, and frees it.
 static void put(FILE *out, racktables_Text text, char after) {
   fprintf(out, "%.*s%c", (int)text.size, text.data, after);
@@ -68,6 +89,19 @@ static void print_table(const racktables_Table *table) {
     const racktables_Row *row = &table->rows.data[r];
     print_key(row->key);
     for (size_t c = 0; c < row->cells.size; c++) print_cell(&row->cells.data[c], c + 1 < row->cells.size ? '\t' : '\n');
+  }
+}
+
+static void print_comparison(const racktables_Comparison *comparison) {
+  for (size_t r = 0; r < comparison->rows.size; r++) {
+    const racktables_ComparedRow *row = &comparison->rows.data[r];
+    print_key(row->key);
+    for (size_t c = 0; c < row->cells.size; c++) {
+      const racktables_ComparedCell *cell = &row->cells.data[c];
+      char after = c + 1 < row->cells.size ? '\t' : '\n';
+      if (cell->kind == racktables_ComparedCell_later) print_cell(&cell->later, after);
+      else put(stdout, racktables_format_change(&cell->change, comparison->interval_ms).value, after);
+    }
   }
 }
 
@@ -148,6 +182,115 @@ static bool show_table(int device, const racktables_Settings *settings, const Kn
   return is_complete;
 }
 
+// A request for a single value, and its reply once that's accepted.
+typedef struct {
+  racktables_Request request;
+  racktables_Reply reply;
+} Get;
+
+static bool get_accepts(void *reader, racktables_Bytes packet) {
+  Get *get = reader;
+  racktables_ReplyOrReplyError decoded = racktables_decode_reply(packet);
+  if (decoded.kind == racktables_ReplyOrReplyError_failed) {
+    put(stderr, racktables_ReplyError_message(decoded.failed), '\n');
+    return false;
+  }
+
+  racktables_U8List asked = get->request.community, given = decoded.ok.community;
+  bool is_awaited = decoded.ok.id == get->request.id && decoded.ok.version == get->request.version &&
+                    given.size == asked.size && (given.size == 0 || memcmp(given.data, asked.data, given.size) == 0);
+  if (is_awaited) get->reply = decoded.ok;
+  else racktables_drop_Reply(&decoded.ok);
+  return is_awaited;
+}
+
+// Returns false unless the reply is just the time ticks of this identifier.
+static bool find_ticks(const racktables_Reply *reply, racktables_U32List name, uint32_t *ticks) {
+  if (reply->error_status != 0 || reply->bindings.size != 1) return false;
+  const racktables_Binding *binding = &reply->bindings.data[0];
+  if (binding->oid.size != name.size || memcmp(binding->oid.data, name.data, name.size * sizeof *name.data) != 0) return false;
+  if (binding->answer.kind != racktables_Answer_found || binding->answer.found.kind != racktables_Value_time_ticks) return false;
+  *ticks = binding->answer.found.time_ticks;
+  return true;
+}
+
+// Returns NULL, or else why the uptime couldn't be read.
+static const char *read_uptime(int device, const racktables_Settings *settings, uint32_t *uptime) {
+  racktables_U32List name = OID(1, 3, 6, 1, 2, 1, 1, 3, 0);  // sysUpTime.0
+  Get get = {.request = {
+    .version = settings->version,
+    .community = settings->community,
+    .id = next_id(),
+    .operation = {.kind = racktables_Operation_get},
+    .oids = {&name, 1, 0},
+  }};
+
+  racktables_U8ListOrRequestError packet = racktables_encode_request(&get.request);
+  if (packet.kind == racktables_U8ListOrRequestError_failed) return "the request isn't valid";
+  const char *problem = exchange(device, packet.ok, get_accepts, &get) ? NULL : strerror(errno);
+  racktables_drop_U8List(&packet.ok);
+  if (problem) return problem;
+
+  bool is_found = find_ticks(&get.reply, name, uptime);
+  racktables_drop_Reply(&get.reply);
+  return is_found ? NULL : "the device's reply has none";
+}
+
+typedef struct {
+  racktables_Walk walk;
+  racktables_Timing timing;
+} Poll;
+
+// Walks a table, and then reads the uptime. Returns false, and leaves no walk, if it has no uptime.
+static bool make_poll(int device, const racktables_Settings *settings, const racktables_Layout *layout, Poll *made) {
+  made->timing.began_ms = now_ms();
+  if (!run(device, settings, layout, &made->walk)) return false;
+
+  const char *problem = read_uptime(device, settings, &made->timing.uptime);
+  made->timing.ended_ms = now_ms() + 1;  // It's rounded up, so that the span is never too short.
+  if (problem) {
+    fprintf(stderr, "the uptime couldn't be read: %s\n", problem);
+    racktables_drop_Walk(&made->walk);
+  }
+
+  return !problem;
+}
+
+// Returns true if both walks were complete.
+static bool show_traffic(int device, const racktables_Settings *settings, unsigned seconds) {
+  const Traffic *traffic = &traffic_by_version[settings->version];
+  Poll earlier, later;
+  if (!make_poll(device, settings, &traffic->layout, &earlier)) return false;
+  while (seconds > 0) seconds = sleep(seconds);
+  if (!make_poll(device, settings, &traffic->layout, &later)) {
+    racktables_drop_Walk(&earlier.walk);
+    return false;
+  }
+
+  racktables_Role bytes = {.kind = racktables_Role_counter, .counter = traffic->ceiling};
+  racktables_Role roles[] = {{.kind = racktables_Role_marker}, bytes, bytes};
+  racktables_ComparisonOrCompareError compared = racktables_compare_polls(
+    &earlier.walk, &earlier.timing, &later.walk, &later.timing, (racktables_RoleSlice){roles, sizeof roles / sizeof *roles});
+  racktables_drop_Walk(&earlier.walk);
+  racktables_drop_Walk(&later.walk);
+  if (compared.kind == racktables_ComparisonOrCompareError_failed) {
+    put(stderr, racktables_CompareError_message(&compared.failed), '\n');
+    return false;
+  }
+
+  puts("port\tname\tbytes in/s\tbytes out/s");
+  print_comparison(&compared.ok);
+  bool is_complete = compared.ok.is_complete;
+  racktables_drop_Comparison(&compared.ok);
+  return is_complete;
+}
+
+// Returns 0 unless the text is all digits, and a wait that's allowed.
+static unsigned parse_seconds(const char *text) {
+  unsigned long seconds = strtoul(text, NULL, 10);
+  return strspn(text, "0123456789") == strlen(text) && seconds <= MAX_WAIT_SECONDS ? (unsigned)seconds : 0;
+}
+
 // Returns a socket that only hears from this device, or else says why not and returns -1.
 static int connect_to(const char *host, const char *port) {
   // getaddrinfo would keep just a number's low 16 bits. A name such as "snmp" is left to it.
@@ -182,8 +325,10 @@ int main(int argc, char **argv) {
     if (strcmp(argv[5], known_tables[i].name) == 0) known = &known_tables[i];
   }
 
-  if (!known || (strcmp(argv[3], "v1") != 0 && strcmp(argv[3], "v2c") != 0)) {
-    fputs("usage: rackpoll HOST PORT v1|v2c COMMUNITY ports|neighbors|power|checks\n", stderr);
+  unsigned seconds = argc == 7 && strcmp(argv[5], "traffic") == 0 ? parse_seconds(argv[6]) : 0;
+  if ((!known && seconds == 0) || (strcmp(argv[3], "v1") != 0 && strcmp(argv[3], "v2c") != 0)) {
+    fputs("usage: rackpoll HOST PORT v1|v2c COMMUNITY ports|neighbors|power|checks\n"
+          "       rackpoll HOST PORT v1|v2c COMMUNITY traffic SECONDS (1 to 3600)\n", stderr);
     return 2;
   }
 
@@ -196,7 +341,7 @@ int main(int argc, char **argv) {
     .batch_size = BATCH_SIZE,
   };
 
-  bool is_complete = show_table(device, &settings, known);
+  bool is_complete = known ? show_table(device, &settings, known) : show_traffic(device, &settings, seconds);
   close(device);
 
   // The flush alone wouldn't report an earlier write that failed.

@@ -1,0 +1,136 @@
+"""Runs the built rackpoll's `traffic` against pretend devices, over UDP."""
+import os
+import time
+import unittest
+
+from fake_rack import (BYTES_IN, BYTES_IN_32, BYTES_OUT, BYTES_OUT_32, GET, NAME, UPTIME, Agent, element, identifier,
+                       number, octets, split)
+from test_rackpoll import poll, poll_into
+
+DAY = 24 * 60 * 60 * 100
+HEADING = "port\tname\tbytes in/s\tbytes out/s\n"
+STILL = HEADING + '1\t"uplink"\t0.000\t0.000\n2\t"nas"\tmissing\tmissing\n'
+NO_UPTIME = "the uptime couldn't be read: the device's reply has none\n"
+
+SWITCH = {
+    UPTIME: number(DAY, 0x43),
+    (*NAME, 1): octets(b"uplink"),
+    (*NAME, 2): octets(b"nas"),
+    **{(*column, 1): number(5, 0x46) for column in (BYTES_IN, BYTES_OUT)},
+    **{(*column, port): number(2**32 - 5, 0x41) for column in (BYTES_IN_32, BYTES_OUT_32) for port in (1, 2)},
+}
+
+
+def is_get(request):
+    return split(split(request)[0][1])[2][0] == GET
+
+
+def reply_to(request, bindings, status=0, version=b"\1", community=b"public"):
+    request_id = split(split(split(request)[0][1])[2][1])[0][1]
+    pairs = b"".join(element(0x30, identifier(name) + value) for name, value in bindings)
+    body = element(0x02, request_id) + number(status) + number(0) + element(0x30, pairs)
+    return element(0x30, element(0x02, version) + octets(community) + element(0xA2, body))
+
+
+class Changing:
+    """A device that's one agent until its uptime has been asked for, and another from then on."""
+
+    answer_one = Agent.answer_one
+
+    def __init__(self, earlier, later):
+        self.agent, self.later = earlier, later
+
+    def replies(self, request):
+        replies = self.agent.replies(request)
+        if is_get(request):
+            self.agent = self.later
+        return replies
+
+
+def switch_with(changes):
+    return Changing(Agent(SWITCH), Agent({**SWITCH, **changes}))
+
+
+class Traffic(unittest.TestCase):
+    def test_counters_that_stand_still(self):
+        self.assertEqual(poll(Agent(SWITCH), "traffic 1"), (0, STILL, ""))
+        self.assertEqual(poll(Agent(SWITCH), "traffic 1", "v1"), (0, STILL.replace("missing", "0.000"), ""))
+
+    def test_only_a_wait_of_1_to_3600_seconds_is_taken(self):
+        waits = ["0", "3601", "", "-1", "1x", "1.5", "1 1", str(2**32 + 1), str(2**64 + 1), str(1 - 2**64)]
+        for table in ["traffic", "ports 1", *(f"traffic {wait}" for wait in waits)]:
+            with self.subTest(table=table):
+                status, output, errors = poll(Agent(SWITCH), table)
+                self.assertEqual((status, output, errors.split(":")[0]), (2, "", "usage"))
+
+        self.assertEqual(poll(Agent({}), "traffic 3600"), (1, "", NO_UPTIME))
+
+    def test_a_rate_is_the_increase_over_the_time_between_the_polls(self):
+        # Each version's bytes in gain its ceiling for the 2 seconds, and its bytes out far too much.
+        for version, ceiling, changes in [
+            ("v2c", 50 * 10**9, {(*BYTES_IN, 1): number(5 + 10**11, 0x46), (*BYTES_OUT, 1): number(10**12, 0x46)}),
+            ("v1", 150 * 10**6, {(*BYTES_IN_32, 1): number(3 * 10**8 - 5, 0x41), (*BYTES_OUT_32, 1): number(3 * 10**9, 0x41)}),
+        ]:
+            began = time.monotonic()
+            status, output, errors = poll(switch_with(changes), "traffic 2", version)
+            elapsed = time.monotonic() - began
+            port, name, rate_in, rate_out = output.splitlines()[1].split("\t")
+            self.assertEqual((status, errors, port, name, rate_out), (0, "", "1", '"uplink"', "reset"))
+            self.assertTrue(2 * ceiling / elapsed <= float(rate_in) <= ceiling, rate_in)
+
+    def test_a_restart_or_a_new_name_gives_no_rate(self):
+        restarted = HEADING + '1\t"uplink"\trestarted\trestarted\n2\t"nas"\trestarted\trestarted\n'
+        self.assertEqual(poll(switch_with({UPTIME: number(DAY - 1, 0x43)}), "traffic 1"), (0, restarted, ""))
+        renamed = HEADING + '1\t"uplink"\t0.000\t0.000\n2\t"tv"\treplaced\treplaced\n'
+        self.assertEqual(poll(switch_with({(*NAME, 2): octets(b"tv")}), "traffic 1", "v1"), (0, renamed, ""))
+
+    def test_either_walk_failing_is_an_error(self):
+        class Stuck(Agent):
+            def after(self, name, is_v1):
+                return name if name == (*NAME, 1) else super().after(name, is_v1)
+
+        error = "column 0 failed to advance at 1.3.6.1.2.1.2.2.1.2.1\n"
+        rows = HEADING + '1\t"uplink"\t0.000\t0.000\n'
+        self.assertEqual(poll(Changing(Agent(SWITCH), Stuck(SWITCH)), "traffic 1"), (1, rows, error))
+        rows += '2\t"nas"\tunread\tunread\n'
+        self.assertEqual(poll(Changing(Stuck(SWITCH), Agent(SWITCH)), "traffic 1"), (1, rows, error))
+
+    def test_no_table_is_printed_without_both_uptimes(self):
+        without = {name: value for name, value in SWITCH.items() if name != UPTIME}
+        for version in "v1", "v2c":
+            self.assertEqual(poll(Agent(without), "traffic 1", version), (1, "", NO_UPTIME))
+        self.assertEqual(poll(Changing(Agent(SWITCH), Agent(without)), "traffic 1"), (1, "", NO_UPTIME))
+
+        class Silent(Agent):
+            def replies(self, request):
+                return [] if is_get(request) else super().replies(request)
+
+        status, output, errors = poll(Silent(SWITCH), "traffic 1")
+        self.assertEqual((status, output, errors.split(":")[0]), (1, "", "the uptime couldn't be read"))
+
+    def test_nothing_else_is_taken_for_an_uptime(self):
+        ticks = (UPTIME, SWITCH[UPTIME])
+        for bindings, status in [([], 0), ([ticks, ticks], 0), ([ticks], 5), ([(UPTIME, number(DAY, 0x42))], 0),
+                                 ([(UPTIME[:-1], ticks[1])], 0), ([((*UPTIME[:-1], 1), ticks[1])], 0)]:
+            class Odd(Agent):
+                def replies(self, request):
+                    return [reply_to(request, bindings, status)] if is_get(request) else super().replies(request)
+
+            self.assertEqual(poll(Odd(SWITCH), "traffic 1"), (1, "", NO_UPTIME))
+
+    def test_a_repeated_or_foreign_uptime_does_not_hide_a_restart(self):
+        class Echoing(Changing):
+            sent = []
+
+            def replies(self, request):
+                up = [(UPTIME, SWITCH[UPTIME])]
+                foreign = [reply_to(request, up, version=b"\0"), reply_to(request, up, community=b"publix")]
+                self.sent = self.sent + foreign + super().replies(request)
+                return self.sent
+
+        device = Echoing(Agent(SWITCH), Agent({**SWITCH, UPTIME: number(50, 0x43)}))
+        self.assertEqual(poll(device, "traffic 1"), (0, STILL.replace("0.000", "restarted").replace("missing", "restarted"), ""))
+
+    def test_rates_that_cannot_be_written_are_an_error(self):
+        with open(os.devnull) as read_only:
+            self.assertEqual(poll_into(read_only, Agent(SWITCH), "traffic 1"), (1, "the table couldn't be written\n"))
