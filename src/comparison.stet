@@ -75,6 +75,15 @@ pub fn compare_rows(earlier: Grid, later: Grid, roles: [Role], span: Span?) -> L
 fn compare_cells(before: [Cell], after: [Cell], roles: [Role], span: Span?) -> List<ComparedCell> {
   proved require before.size == roles.size and after.size == roles.size
 
+  claim result.size == roles.size and every at, cell in result {
+    if roles[at] is :counter(ceiling) {
+      markers = compare_markers(before, after, roles)
+      cell == :change(compare_counter(before[at], after[at], ceiling, markers, span))
+    } else {
+      cell == :later(after[at])
+    }
+  }
+
   markers = compare_markers(before, after, roles)
   List.filled_by(roles.size, at => match roles[at] {
     :counter(ceiling) => :change(compare_counter(before[at], after[at], ceiling, markers, span))
@@ -87,6 +96,14 @@ type Markers = same | different | unread
 
 fn compare_markers(before: [Cell], after: [Cell], roles: [Role]) -> Markers {
   proved require before.size == roles.size and after.size == roles.size
+
+  claim (result is :unread) == any at, role in roles {
+    role is :marker and (before[at] is :unread or after[at] is :unread)
+  }
+
+  claim if result is not :unread {
+    (result is :different) == any at, role in roles { role is :marker and before[at] != after[at] }
+  }
 
   var markers = Markers.same
   for at, role in roles {
@@ -110,4 +127,54 @@ fn compare_counter(
   (:present(first), :present(second)) = (before, after) else return :missing
   if markers is :different { return :replaced }
   measure(first, second, ceiling, unbroken)
+}
+
+// The rules for one cell of a comparison, in the row with this index.
+pub spec fn ComparedCell.follows_rules(
+  self,
+  column: Size,
+  index: [u32],
+  earlier: Grid,
+  earlier_timing: Timing,
+  later: Grid,
+  later_timing: Timing,
+  roles: [Role],
+) -> Bool {
+  require column < roles.size, earlier.scans.size == roles.size, later.scans.size == roles.size
+
+  before = earlier.scans[column].cell(index)
+  after = later.scans[column].cell(index)
+  :counter(ceiling) = roles[column] else return self is :later(cell) and cell == after
+  :change(change) = self else return false
+
+  span = later_timing.ended_ms - earlier_timing.began_ms
+  if later_timing.uptime < earlier_timing.uptime or 10 * later_timing.uptime < span {
+    return change is :restarted
+  }
+
+  is_unread = any at, role in roles {
+    (at == column or role is :marker)
+      and (earlier.scans[at].cell(index) is :unread or later.scans[at].cell(index) is :unread)
+  }
+
+  is_replaced = any at, role in roles {
+    role is :marker and earlier.scans[at].cell(index) != later.scans[at].cell(index)
+  }
+
+  if is_unread { return change is :unread }
+  (:present(first), :present(second)) = (before, after) else return change is :missing
+  if is_replaced { change is :replaced } else { change.is_measure_of(first, second, ceiling, span) }
+}
+
+// Both walks have read each marker at this index, and have the same value for it or none.
+pub spec fn keeps_markers(index: [u32], earlier: Grid, later: Grid, roles: [Role]) -> Bool {
+  require earlier.scans.size == roles.size, later.scans.size == roles.size
+
+  every at, role in roles {
+    if role is :marker {
+      earlier.scans[at].has_passed(index)
+        and later.scans[at].has_passed(index)
+        and earlier.scans[at].values.get(index) == later.scans[at].values.get(index)
+    }
+  }
 }

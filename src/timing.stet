@@ -32,3 +32,11 @@ pub fn unbroken_span(earlier: Timing, later: Timing) -> Span? {
   if later.uptime < earlier.uptime or i128(later.uptime) * 10 < span { return none }
   Int(span)
 }
+
+// The later uptime can't be that of a device that started after the earlier poll began, whenever in
+// the later poll it was read.
+pub spec fn rules_out_restart(earlier: Timing, later: Timing) -> Bool {
+  every started in earlier.began_ms + 1..=later.ended_ms {
+    every asked in started..=later.ended_ms { later.uptime != (asked - started) / 10 }
+  }
+}
