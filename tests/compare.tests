@@ -173,6 +173,14 @@ test "polls that can't be compared are refused, each with its own error" {
   expect compare(walk, walk, Setup { later: early }) fails :times_out_of_order
 }
 
+test "polls that are wrong in several ways are refused for the first" {
+  walk = poll([])
+  bad = Setup { later: Setup {}.earlier, roles: [:counter(0)] }
+  expect compare(walk, walk_all(Layout { ..ports, key: [:mac] }, []), bad) fails :different_layouts
+  expect compare(walk, walk, bad) fails :wrong_role_count
+  expect compare(walk, walk, Setup { ..bad, roles: [:counter(0), :plain] }) fails :zero_ceiling(0)
+}
+
 fn message(error: CompareError) -> Text { error.message() }
 
 test message {
