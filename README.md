@@ -1,6 +1,6 @@
 # racktables
 
-A library for C that writes SNMP v1 and v2c polling requests, and reads batches of replies into tables. You describe a table's columns and key. It tells you what to send next, and returns rows with their keys recovered and their gaps marked. Your program keeps the sockets and timers.
+A library for C that writes SNMP v1 and v2c polling requests, and reads batches of replies into tables. You describe a table's columns and key. It tells you what to send next, and returns rows with their keys recovered and their gaps marked. It also compares two polls, to turn counters into rates. Your program keeps the sockets and timers.
 
 ## Try it
 This builds the library and `rackpoll`, a small caller, and polls a pretend rack. For a real device, give its address, port 161 and its community.
@@ -20,6 +20,19 @@ port	name	status	bytes in
 10	"camera"	1	9007199254740993
 ```
 A `-` is a missing cell, and a `?` is one that a failed walk never reached. It also knows the tables `neighbors`, `power` and `checks`.
+
+`traffic SECONDS` polls twice, waiting 1 to 3600 seconds between, and prints each port's rates. The pretend rack's counters stand still.
+
+```sh
+dist/rackpoll 127.0.0.1 16100 v2c public traffic 1
+```
+```text
+port	name	bytes in/s	bytes out/s
+1	"uplink"	0.000	0.000
+2	"nas"	missing	missing
+10	"camera"	0.000	0.000
+```
+The name is a marker (below). Version 2c reads the 64-bit byte counters, with a ceiling of 50,000,000,000 a second, and version 1 the 32-bit ones, with 150,000,000. It exits with 0 only if both walks were complete. If it can't read an uptime, it says so, prints no table and exits with 1.
 
 ## Walk a table
 dist/c/racktables.h documents every type and call, and [rackpoll.c](hosts/c/rackpoll.c) is a whole program. Each name below begins with `racktables_`.
@@ -48,12 +61,64 @@ Free each step, table, text and walk with its `drop_` function. Set `capacity` t
 
 For single values such as uptime, use `encode_request` and `decode_reply`, and match the reply's id yourself. `parse_oid`, `format_oid`, `format_value`, `format_key_part` and each error's `_message` convert from and to text.
 
+## Turn two polls into rates
+A poll is a walk, complete or not, and its `Timing`. Note the time, walk the table, read the device's uptime, and then note the time again. Times are in milliseconds, on a clock that never jumps or stops, and the uptime is in hundredths of a second. Give each column a role:
+
+- A `counter` has a ceiling, the most that it can gain in a second.
+- A `marker`, such as a port's name, changes when its row comes to mean something else.
+- A `plain` column is neither.
+
+```c
+// The walks `earlier` and `later` have read a column of names and a column of bytes.
+racktables_Timing first = {.began_ms = 0, .ended_ms = 500, .uptime = 100000};
+racktables_Timing second = {.began_ms = 10000, .ended_ms = 10500, .uptime = 101000};
+racktables_Role roles[] = {{.kind = racktables_Role_marker}, {.kind = racktables_Role_counter, .counter = 1000000}};
+
+racktables_ComparisonOrCompareError result =
+  racktables_compare_polls(&earlier, &first, &later, &second, (racktables_RoleSlice){roles, 2});
+if (result.kind == racktables_ComparisonOrCompareError_ok) {
+  for (size_t r = 0; r < result.ok.rows.size; r++) {
+    racktables_Change bytes = result.ok.rows.data[r].cells.data[1].change;
+    racktables_Text rate = racktables_format_change(&bytes, result.ok.interval_ms).value;
+    printf("%.*s\n", (int)rate.size, rate.data);  // From 100 to 1100, this is 100.000.
+    racktables_drop_Text(&rate);
+  }
+  racktables_drop_Comparison(&result.ok);
+}
+```
+
+You get the interval, whether both walks were complete, and just the later poll's rows, in order. Neither walk is changed, so the later one can be the next comparison's earlier. Rows pair only when their whole keys match. Where the earlier poll lacks a row, each of its cells counts as missing if that walk had passed it, and otherwise as unread.
+
+The *interval* runs from the earlier poll's beginning to the later's beginning, and the *span* to the later's end. A counter's *allowance* is its ceiling times the span in seconds, unrounded. A marker or plain cell is `later`, with the later poll's cell. A counter's cell is a `change`, the first of these that applies:
+
+1. `restarted`: the later uptime is below the earlier, or is shorter than the span.
+2. `unread`: this cell, or a marker in its row, is unread in either poll.
+3. `missing`: this cell is missing in either poll.
+4. `replaced`: a marker in its row differs between the polls. Missing in both is no difference.
+5. `not_a_counter`: the two values aren't both 32-bit counters or both 64-bit counters.
+6. `reset`: a 64-bit counter fell, or the increase exceeds the allowance. A 32-bit counter that fell has wrapped, so 2^32 is added.
+7. `ambiguous`: it's 32-bit, and the increase plus 2^32 would also fit the allowance.
+8. `increase`, with the exact number.
+
+`format_change` writes a reason as its name, and an increase as its rate per second over the interval, rounded down to three decimals, with every digit. It only gives no text for an increase over an interval of 0, which no comparison has.
+
+| `compare_polls` refuses | With |
+|-|-|
+| Walks whose key fields or columns differ | `different_layouts` |
+| More or fewer roles than columns | `wrong_role_count` |
+| A ceiling of 0 | `zero_ceiling` |
+| Times that break "earlier began ≤ earlier ended < later began ≤ later ended" | `times_out_of_order` |
+
 ## Limits
 - Only v1 and v2c are spoken. Version 1 can't carry 64-bit counters, so devices skip them, and those cells are missing even in a complete table.
 - A short counter is unsigned, so `41 01 ff` is 255, even from a device that meant 4294967295.
 - A walk has no limit on rows, and remembers every id that it has sent. Your own deadline has to end an endless one.
 - A tag of several bytes, or a number over 32 bits in the identifier that names a value, makes the whole packet damaged, even past a column's end. The walk goes on waiting.
 - One walk can't know another's ids, which is why they should share a counter. If two walks use the same id, a late or repeated reply to one can pass for the answer to the other. It can end a column early, so that a "complete" table lacks values.
+- A cleared counter can pass for a gain or a wrap that fits the allowance.
+- An uptime's wrap, at 497 days, looks like a restart.
+- Only a marker's two readings are compared. If it changes and changes back, that isn't seen. Nor is a change in the middle of a walk, between the readings of a row's marker and its counter.
+- Once the allowance reaches 2^32, a 32-bit counter's small gains are `ambiguous`, and at twice that, all are. For `traffic` over v1, those are spans of about 29 and 57 seconds.
 
 ## What's proved
 - **Replies.** A packet decodes exactly when it's one whole v1 or v2c reply, with an id that fits in 32 bits and an error status and index that fit in 64. Its id, community, error, identifiers and values are then the ones that its bytes spell, in order, with none left out. A value is `unreadable` only if its type is unknown or it doesn't fit it.
@@ -66,20 +131,26 @@ For single values such as uptime, use `encode_request` and `decode_reply`, and m
 - **Errors.** An error status never fills a cell. "Too big" halves the batch, then the columns, and then ends the walk. Apart from that and the "no such name" above, every error status ends the walk, and is reported. A reply with no error status only ends the walk if it has the wrong number of values, fails to advance or has an index that the key reader refuses. The last two errors name the identifier and its column, and the values before it in the reply are kept.
 - **Counters.** A 32-bit or 64-bit counter is decoded whenever it fits its type, and is exactly the number that its bytes spell.
 - **Stray packets.** A packet is accepted exactly when it decodes and has the awaited id, version and community. Any other changes nothing.
-- **Crashes.** No packet makes the library panic or loop forever, unless memory runs out.
+- **Comparing.** Two polls are compared unless one of the four refusals applies, and an error is true of them. The interval, whether it's complete, the rows and each cell are as described above. A row is paired with what the earlier walk has under the same whole index.
+- **Increases.** An increase is the one amount that takes that row's counter from its earlier reading to its later within the allowance, with any number of wraps at 32 bits and none at 64. So it's exactly what the counter gained, if that kept to its ceiling, wasn't cleared and didn't pass 64 bits.
+- **Restarts and markers.** No increase is given if the later uptime could be that of a device that started after the earlier poll began. None is given unless both walks have read each of the row's markers, and found the same.
+- **Crashes.** No packet, and no polls, roles or times, make the library panic or loop forever, unless memory runs out.
 
 The header from `stet release` lists the claims on each call. One from `stet build` calls them all "not proved", only because that command skips the proofs.
 
 ## Where the proofs stop
 - What bytes spell is defined in [src/wire.stet](src/wire.stet), and by each `is_spelled_by`. That those match the RFCs is only tested, with samples from another encoder.
 - Each claim is about one call. That a whole walk finishes is only tested.
+- The claims on increases and restarts take your times and uptimes as true, and the device's clock as running at the rate of yours.
 - Damage that leaves a packet well formed can't be seen.
 - They're about the Stet source, and not the C that's generated around it. A `kind` from C is checked at run time.
 
 ## What's only tested
 - That a sound device's walk finishes with the right table. Generated devices are compared with a direct lookup, whatever they give beyond a column and whatever ids they're asked with.
 - That a long walk's time is about linear in its requests, with a million ids in each of four orders.
+- That comparing takes time about linear in the rows, with half a million of them.
+- Which error `compare_polls` gives when several apply.
 - That the key reader accepts every well-formed index, and gives each part its field's type.
 - Which settings and layouts `Walk_new` accepts, and which error it, `encode_request` or `decode_reply` gives for what it refuses.
 - That a request's lengths and numbers are in their shortest form.
-- `parse_oid`, printing, the C interface (with Valgrind, where it's installed) and rackpoll, over UDP with lost, repeated and damaged packets. None of it has met a real device yet.
+- `parse_oid`, printing (which includes working out a rate from an increase), the C interface (with Valgrind, where it's installed) and rackpoll, over UDP with lost, repeated and damaged packets. None of it has met a real device yet.

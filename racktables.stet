@@ -1,8 +1,8 @@
 // Writes SNMP polling requests, and reads batches of replies into tables. The caller keeps the
 // sockets and the timers.
 //
-// This file walks a table: it says what to ask for next, and reads each reply into the grid. C also
-// gets each `export fn` in src/.
+// This file walks a table: it says what to ask for next, and reads each reply into the grid. It
+// also compares two walks. C gets each `export fn` here and in src/.
 
 must not panic
 
