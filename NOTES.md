@@ -16,6 +16,8 @@ None.
 10. An increase is exactly what that row's counter gained between its two readings, provided it kept to its ceiling, wasn't cleared and didn't pass 64 bits.
 11. No increase is given across a restart, or a change of marker.
 12. Two polls' rows pair only when their whole keys match, and comparing changes neither poll.
+13. Asking for less never changes what the table has, and never fails a walk.
+14. A sound device's finished table is the same, whenever and however often the daemon asks for less.
 
 ## Other rules
 - A value of an unknown type, or one that doesn't fit its type, is returned as `unreadable` with its raw bytes, and the walk goes on. So is a no-such-object, no-such-instance or end of view that has content.
@@ -25,11 +27,12 @@ None.
 - An end of view ends its column whatever identifier it carries.
 - Rows are in the order of their indexes, so a shorter `string` key comes before a longer one.
 - A reply with no values ends the walk with an error. So does a reply to a get-next that hasn't exactly one for each column asked. A batch may be cut short anywhere after its first value.
-- On "too big", a walk halves its batch down to 1, then halves the columns in a request down to 1, and then fails.
+- On "too big", a walk halves its batch down to 1, then halves the columns in a request down to 1, and then fails. Asking for less takes the same steps, and each goes on from the size that the other left. The columns that are halved are those in the request, so ones that have ended don't count.
 - Version 1, and a batch size of 1, ask with get-next, where "no such name" ends the column that it blames. Any other error status ends the walk.
 - Padded lengths and numbers are accepted, as is any unsigned number without its leading zero. Bytes left over in a packet make it damaged.
 - The library only reads: it has no set requests or traps.
 - A comparison that's wrong in several ways is refused for the first of these: layouts, the number of roles, a ceiling, times. The two walks' versions and communities may differ.
 - Markers are compared by type and value, so the integer 1 differs from the gauge 1.
 - rackpoll exits with 0 only if the table is complete and all of it was written, and for `traffic` that takes both walks. It refuses a port number outside 1 to 65535.
+- rackpoll counts "too big" as an answer, so the request after it gets three tries. A stray or damaged packet isn't one.
 - `traffic` takes its seconds as plain digits, and a port's name from ifDescr, as `ports` does. It goes on after a walk that fails, but stops at once if it can't read an uptime. An uptime has to be the time ticks of sysUpTime.0.
