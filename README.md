@@ -38,11 +38,11 @@ The name is a marker (below). Version 2c reads the 64-bit byte counters, with a 
 dist/c/racktables.h documents every type and call, and [rackpoll.c](hosts/c/rackpoll.c) is a whole program. Each name below begins with `racktables_`.
 
 1. `Walk_new(&settings, &layout)` starts a walk. The layout has each column's identifier, and the key fields from the MIB's INDEX clause.
-2. `Walk_next_request(&walk, id)` returns `send` with a datagram, or `complete`, or `failed` with an error, or `used_id` (below). Take each id from one counter for all of your walks, so that a late reply can't pass for another's. After a timeout, send the same datagram again.
+2. `Walk_next_request(&walk, id)` returns `send` with a datagram, or `complete`, or `failed` with an error, or `used_id` (below). Take each id from one counter for all of your walks, so that a late reply can't pass for another's. After a timeout, send the same datagram again, or [ask for less](#ask-for-less-after-a-timeout).
 3. `Walk_receive(&walk, packet)` reads a datagram. If it returns `accepted`, go back to step 2. Otherwise keep waiting.
 4. `Walk_table(&walk)` returns the rows so far, at any time, and whether they're complete. A cell is `present`, `missing` or `unread`.
 
-Accepting a reply, even "too big", spends every id that the walk has sent, including those that got no answer. Given a spent id, `Walk_next_request` returns `used_id`, with nothing to send. The walk is unchanged, so an awaited reply is still awaited, and a fresh id goes on. Until a reply is accepted, you can ask again with the same id or any unspent one, and only the latest is awaited. Ids may come in any order. A walk that's complete or has failed says so, whatever the id.
+Accepting a reply, even "too big", spends every id that the walk has sent, including those that got no answer, and so does a step down by asking for less. Given a spent id, `Walk_next_request` returns `used_id`, with nothing to send. The walk is unchanged, so an awaited reply is still awaited, and a fresh id goes on. Until an id is spent, you can ask again with the same id or any other unspent one, and only the latest is awaited. Ids may come in any order. A walk that's complete or has failed says so, whatever the id.
 
 A batch often runs on past a column. Once a column has ended, by an identifier beyond it or by an end of view, whatever the reply gives later in its place is ignored if it lies beyond that column, in any order. "Beyond" means after every identifier that the column could hold. A later identifier that's in the column, or before it, fails to advance, and a later end of view is harmless.
 
@@ -60,6 +60,14 @@ Free each step, table, text and walk with its `drop_` function. Set `capacity` t
 | `implied_oid` | `1.3.6` | 1.3.6 |
 
 For single values such as uptime, use `encode_request` and `decode_reply`, and match the reply's id yourself. `parse_oid`, `format_oid`, `format_value`, `format_key_part` and each error's `_message` convert from and to text.
+
+## Ask for less after a timeout
+A device doesn't always say "too big". Sometimes a large reply just never arrives, as on a network that loses those over 1,472 bytes. So when a request has gone unanswered a few times, call `Walk_ask_for_less(&walk)` before you give up. One lost packet is no reason to, since the smaller size lasts for the rest of that walk.
+
+It takes one step down, as "too big" does. It halves the batch, rounding down. Once the batch is 1, as it always is in version 1, it halves the number of columns in the request. You can call it at any time, even before the first request. It never changes the table or fails the walk.
+
+- If it returns true, it took a step. Call `Walk_next_request` with a fresh id, and the walk goes on from the same place. The ids sent so far are spent, and a late reply to one is `unexpected`, so it can't pass for the smaller request's answer.
+- If it returns false, the request is already one value of one column, or the walk is complete or has failed. Nothing has changed, so an awaited reply is still awaited, and you can try again or give up.
 
 ## Turn two polls into rates
 A poll is a walk, complete or not, and its `Timing`. Note the time, walk the table, read the device's uptime, and then note the time again. Times are in milliseconds, on a clock that never jumps or stops, and the uptime is in hundredths of a second. Give each column a role:
@@ -123,12 +131,13 @@ The *interval* runs from the earlier poll's beginning to the later's beginning, 
 ## What's proved
 - **Replies.** A packet decodes exactly when it's one whole v1 or v2c reply, with an id that fits in 32 bits and an error status and index that fit in 64. Its id, community, error, identifiers and values are then the ones that its bytes spell, in order, with none left out. A value is `unreadable` only if its type is unknown or it doesn't fit it.
 - **Requests.** Every valid request is encoded, and its bytes say exactly what was asked. A walk asks for what follows the last identifier in each of its first unfinished columns, as many as the request may have. Version 1 always asks with get-next. A walk always has a request to send for an unspent id, until it's complete or a reply has ended it with an error.
-- **Ids.** Accepting a reply spends every id that the walk has sent, for good, and nothing else spends one. A walk that isn't over refuses exactly the spent ids, and a refusal changes nothing. A spent id is never awaited, and what a walk asks can't change while an id that it sent is unspent. So a reply to one of its requests can't pass for the answer to a different one.
+- **Ids.** Accepting a reply, or taking a step down when asked for less, spends every id that the walk has sent, for good, and nothing else spends one. A walk that isn't over refuses exactly the spent ids, and a refusal changes nothing. A spent id is never awaited, and what a walk asks can't change while an id that it sent is unspent. So a reply to one of its requests can't pass for the answer to a different one.
 - **Rows.** A row's key spells its whole index, with nothing dropped. Each cell holds only a value that came under exactly that column and index, and in that column's place in the reply. Rows are in order, no index has two, and each has a value.
 - **Gaps.** Unless a reply reports an error or ends the walk with one, every value that it gives in a column's place for that column's cells reaches the table. A cell is only missing once the walk has passed it or its column has ended, and a present or missing cell never changes. A complete table has no unread cells.
 - **Ends.** A column only moves to an identifier that the device gave for it. It only ends when the device gives one beyond it or an end of view, or answers a get-next with a "no such name" that blames it. A table is complete exactly when every column has ended with no error.
 - **Order.** Identifiers are compared number by number. An accepted reply of values that fails to advance ends the walk with an error, for good. The one exception is an identifier beyond its column, which never counts as failing to advance, wherever it comes.
 - **Errors.** An error status never fills a cell. "Too big" halves the batch, then the columns, and then ends the walk. Apart from that and the "no such name" above, every error status ends the walk, and is reported. A reply with no error status only ends the walk if it has the wrong number of values, fails to advance or has an index that the key reader refuses. The last two errors name the identifier and its column, and the values before it in the reply are kept.
+- **Asking for less.** It never changes the table, moves a column or fails a walk. It takes a step exactly when the walk isn't over and its request is for more than one value, and that step halves the batch, or else the request's columns. Otherwise it changes nothing. Only this and "too big" change either size.
 - **Counters.** A 32-bit or 64-bit counter is decoded whenever it fits its type, and is exactly the number that its bytes spell.
 - **Stray packets.** A packet is accepted exactly when it decodes and has the awaited id, version and community. Any other changes nothing.
 - **Comparing.** Two polls are compared unless one of the four refusals applies, and an error is true of them. The interval, whether it's complete, the rows and each cell are as described above. A row is paired with what the earlier walk has under the same whole index.

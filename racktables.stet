@@ -49,7 +49,7 @@ const no_such_name = 2
 pub type Walk {
   version: Version,
   community: List<u8>,
-  // Each of these two shrinks when the device says that a reply would be too big.
+  // These two shrink when the device says "too big", or the caller asks for less.
   batch_size: BatchSize,
   max_columns: Width,
   grid: Grid,
@@ -112,9 +112,10 @@ export fn Walk.new(settings: Settings, layout: Layout) -> Walk fails SetupError 
 // Returns the datagram to send, or else how the walk ended. From then on, only a reply with this id
 // is accepted.
 //
-// Accepting a reply spends every id that the walk has sent, and a spent id gets `used_id`. One walk
-// can't know another's ids, so take them from one counter for all of your walks. After a timeout,
-// send the same datagram again, or ask again with any unspent id.
+// Accepting a reply spends every id that the walk has sent, as does a step down by `ask_for_less`.
+// A spent id gets `used_id`. One walk can't know another's ids, so take them from one counter for
+// all of your walks. After a timeout, send the same datagram again, or ask again with any unspent
+// id.
 export fn Walk.next_request(edit self, id: i32) -> Step {
   // An error is final, the version, the community and each present or missing cell stay, and an id
   // never comes to stand for another question.
@@ -251,11 +252,52 @@ export fn Walk.receive(edit self, packet: [u8]) -> Receipt {
     return :unexpected
   }
 
-  @awaited_id = none
-  @spent_ids.add_all(@current_ids)
-  @current_ids = Set()
+  @spend_ids()
   @read_reply(reply) catch failure { @failure = failure }
   :accepted
+}
+
+// Makes the rest of the walk's requests one step smaller, for when a large reply never arrives. It
+// halves the batch, or once that's 1, the columns in the request.
+//
+// Returns true if it took a step. That spends every id that the walk has sent, so call
+// `next_request` with a fresh one. Returns false, and changes nothing, if the request is already
+// one value of one column, or the walk is complete or has failed.
+export fn Walk.ask_for_less(edit self) -> Bool {
+  // An error is final, the version, the community and each present or missing cell stay, and an id
+  // never comes to stand for another question.
+  claim @continues(old self)
+
+  // The table stays as it is, each column stays where it is, and the walk doesn't fail.
+  claim @table() == (old self).table()
+  claim identical(@grid, old @grid) and @failure == old @failure
+
+  claim terminates
+  claim result or identical(self, old self)
+
+  spec column_count = (old self).asked_columns().size
+  claim result
+    == (@failure is none and not @is_complete() and (old @batch_size > 1 or column_count > 1))
+  claim if result {
+    if old @batch_size > 1 {
+      @batch_size == old @batch_size / 2 and @max_columns == old @max_columns
+    } else {
+      @batch_size == 1 and @max_columns == column_count / 2
+    }
+  }
+
+  // A reply to the larger request can't pass for the smaller one's, and no other id is spent.
+  claim if result {
+    @awaited_id is none and @current_ids.is_empty() and every id: i32 {
+      @spent_ids.has(id) == ((old @spent_ids).has(id) or (old @current_ids).has(id))
+    }
+  }
+
+  if @failure is not none or @is_complete() { return false }
+  if not @step_down(@asked_columns().size) { return false }
+
+  @spend_ids()
+  true
 }
 
 // Returns a copy of what has been read so far. After an error, that's all that came before it.
@@ -366,8 +408,15 @@ fn Walk.is_complete(self) -> Bool {
   @failure is none and @grid.scans.all(scan => scan.is_finished())
 }
 
-// Returns the columns that a request asks about, in its order. They only change when a reply is
-// accepted, so they're also the ones that the awaited reply is about.
+// Ends the current question, so that no reply to it is accepted from now on.
+fn Walk.spend_ids(edit self) {
+  @awaited_id = none
+  @spent_ids.add_all(@current_ids)
+  @current_ids = Set()
+}
+
+// Returns the columns that a request asks about, in its order. They only change when its ids are
+// spent, so they're also the ones that the awaited reply is about.
 fn Walk.asked_columns(self) -> List<Size> {
   claim every column in result {
     column < @grid.scans.size and not @grid.scans[column].is_finished()
@@ -403,7 +452,10 @@ fn Walk.read_reply(edit self, reply: Reply) fails WalkError {
   proved require @awaited_id is none and @grid.scans.any(scan => not scan.is_finished())
 
   columns = @asked_columns()
-  if reply.error_status == too_big { return @ask_for_less(columns.size) }
+  if reply.error_status == too_big {
+    if not @step_down(columns.size) { fail :too_big }
+    return
+  }
 
   if reply.error_status != 0 {
     blamed = blamed_column(columns, reply)
@@ -426,14 +478,17 @@ fn Walk.read_reply(edit self, reply: Reply) fails WalkError {
   deal(edit @grid, columns, reply.bindings)
 }
 
-fn Walk.ask_for_less(edit self, asked_count: Size) fails WalkError {
+// Halves the request. Returns false if there's nothing smaller.
+fn Walk.step_down(edit self, asked_count: Size) -> Bool {
   if @batch_size > 1 {
     @batch_size /= 2
   } else if asked_count > 1 {
     @max_columns = asked_count / 2
   } else {
-    fail :too_big
+    return false
   }
+
+  true
 }
 
 fn blamed_column(columns: [Size], reply: Reply) -> Size? {

@@ -320,3 +320,131 @@ test "no-such-name is an error if it blames no column, or answers a batch" {
   walk.exchange(Response { id: 1, status: 2, index })
   expect walk.next_request(2) == :failed(:refused(Refusal { status: 2, column }))
 }
+
+test "asking for less halves the batch, then the columns, and then changes nothing" {
+  layout = if_columns([1, 2, 3])
+  var walk = Walk.new(settings(20), layout)
+  expect walk.next_request(0) == sends(0, bulk(20), layout.columns)
+
+  smaller: List<(Operation, Size)> = [
+    (bulk(10), 3),
+    (bulk(5), 3),
+    (bulk(2), 3),
+    (:get_next, 3),
+    (:get_next, 1),
+  ]
+  for at, (operation, count) in smaller {
+    id = i32(at + 1)
+    expect walk.ask_for_less()
+    expect walk.next_request(id) == sends(id, operation, layout.columns[..count])
+  }
+
+  expect not walk.ask_for_less()
+  expect walk.next_request(6) == sends(6, :get_next, [if_entry([1])])
+}
+
+test "in version 1, asking for less halves the columns at once" {
+  layout = if_columns([1, 2, 3, 4, 5])
+  var walk = Walk.new(settings(20, :v1), layout)
+  expect walk.next_request(1) == sends(1, :get_next, layout.columns, :v1)
+  expect walk.ask_for_less()
+  expect walk.next_request(2) == sends(2, :get_next, layout.columns[..2], :v1)
+  expect walk.ask_for_less()
+  expect walk.next_request(3) == sends(3, :get_next, layout.columns[..1], :v1)
+  expect not walk.ask_for_less()
+}
+
+test "asking for less keeps the table, and the walk goes on from there at the smaller size" {
+  var walk = Walk.new(settings(4), if_columns([1, 2]))
+  bindings = ones_at([[1, 1], [2, 1], [1, 2], [2, 2], [1, 3], [2, 3], [1, 4], [2, 4]])
+  walk.exchange(Response { id: 1, bindings })
+  expect walk.next_request(2) is :send(_)
+
+  full: List<Cell> = [present(1), present(1)]
+  before = walk.table()
+  expect walk.ask_for_less()
+  expect walk.table() == before and not before.is_complete
+  expect walk.indexes() == [[1], [2], [3], [4]] and walk.cells() == List.filled(4, full)
+
+  expect walk.next_request(3) == sends(3, bulk(2), [if_entry([1, 4]), if_entry([2, 4])])
+  third = Response { id: 3, bindings: ones_at([[1, 5], [2, 6], [1, 6], [2, 7]]) }
+  expect walk.receive(third.bytes()) == :accepted
+
+  expect walk.next_request(4) == sends(4, bulk(2), [if_entry([1, 6]), if_entry([2, 7])])
+  end = end_of_view_at(if_entry([2, 7]))
+  fourth = Response { id: 4, bindings: [one_at(1, 7), end, one_at(2, 1), end] }
+  expect walk.receive(fourth.bytes()) == :accepted
+
+  expect walk.table().is_complete and walk.indexes() == [[1], [2], [3], [4], [5], [6], [7]]
+  expect walk.cells() == [full, full, full, full, [present(1), :missing], full, full]
+}
+
+test "too-big and asking for less share their steps, but only too-big fails the walk" {
+  layout = if_columns([1])
+  var walk = Walk.new(settings(8), layout)
+  walk.exchange(Response { id: 1, status: 1 })
+  expect walk.next_request(2) == sends(2, bulk(4), layout.columns)
+  expect walk.ask_for_less()
+  expect walk.next_request(3) == sends(3, bulk(2), layout.columns)
+  expect walk.receive(Response { id: 3, status: 1 }.bytes()) == :accepted
+  expect walk.next_request(4) == sends(4, :get_next, layout.columns)
+
+  expect not walk.ask_for_less()
+  expect walk.next_request(5) == sends(5, :get_next, layout.columns)
+  expect walk.receive(Response { id: 5, status: 1 }.bytes()) == :accepted
+  expect walk.next_request(6) == :failed(:too_big)
+  expect not walk.ask_for_less()
+  expect walk.next_request(7) == :failed(:too_big)
+}
+
+test "a walk can ask for less before its first request, but not once it's complete" {
+  var walk = Walk.new(settings(20), if_columns([1]))
+  expect walk.ask_for_less()
+  expect walk.next_request(1) == sends(1, bulk(10), [if_entry([1])])
+  bindings = [one_at(1, 1), end_of_view_at(if_entry([1, 1]))]
+  expect walk.receive(Response { id: 1, bindings }.bytes()) == :accepted
+
+  expect not walk.ask_for_less()
+  expect walk.next_request(2) == :complete
+  expect walk.table().is_complete and walk.indexes() == [[1]]
+}
+
+test "a walk that has failed can't ask for less, however large its request was" {
+  var walk = Walk.new(settings(20), pair)
+  walk.exchange(Response { id: 1 })
+  expect not walk.ask_for_less()
+  expect walk.next_request(2) == :failed(:wrong_count(0))
+}
+
+test "asking for less doesn't count the columns that have ended" {
+  var walk = Walk.new(settings(1, :v1), if_columns([1, 2, 3, 4]))
+  walk.exchange(Response { version: 0, id: 1, bindings: ones_at([[3, 1], [3, 1], [3, 1], [4, 1]]) })
+  expect walk.next_request(2) == sends(2, :get_next, [if_entry([3, 1]), if_entry([4, 1])], :v1)
+  expect walk.ask_for_less()
+  expect walk.next_request(3) == sends(3, :get_next, [if_entry([3, 1])], :v1)
+  expect not walk.ask_for_less()
+}
+
+test "a late reply to the larger request is never taken for the smaller one's" {
+  var walk = Walk.new(settings(1), if_columns([1, 2]))
+  expect walk.next_request(1) is :send(_)
+  expect walk.next_request(2) is :send(_)
+  expect walk.ask_for_less()
+
+  // As the answer to a request for one column, its two values would fail the walk.
+  late = Response { id: 2, bindings: ones_at([[1, 1], [2, 1]]) }.bytes()
+  expect walk.receive(late) == :unexpected
+  expect walk.next_request(each(1, 2)) == :used_id
+  expect walk.next_request(3) == sends(3, :get_next, [if_entry([1])])
+  expect walk.receive(late) == :unexpected
+  expect walk.cells() == []
+}
+
+test "when there's nothing smaller, the reply is still awaited and its id can be sent again" {
+  var walk = Walk.new(settings(1), if_columns([1]))
+  first = walk.next_request(1)
+  expect not walk.ask_for_less()
+  if each(false, true) { expect walk.next_request(1) == first }
+  expect walk.receive(Response { id: 1, bindings: [one_at(1, 1)] }.bytes()) == :accepted
+  expect walk.indexes() == [[1]]
+}

@@ -126,6 +126,25 @@ static void test_walk(void) {
   racktables_drop_Table(&table);
 }
 
+static void test_asking_for_less(void) {
+  racktables_WalkOrSetupError made = start(2);
+  EXPECT(exchange(&made.ok, 6, reply) == racktables_Receipt_unexpected);
+  EXPECT(racktables_Walk_ask_for_less(&made.ok));  // The batch is now 1.
+  EXPECT(racktables_Walk_ask_for_less(&made.ok));  // So is the number of columns.
+  EXPECT(!racktables_Walk_ask_for_less(&made.ok));
+
+  racktables_Step step = racktables_Walk_next_request(&made.ok, 6);
+  EXPECT(step.kind == racktables_Step_used_id);
+  racktables_drop_Step(&step);
+
+  // The reply's one value is now a whole answer to a get-next.
+  EXPECT(exchange(&made.ok, 7, reply) == racktables_Receipt_accepted);
+  racktables_Table table = racktables_Walk_table(&made.ok);
+  EXPECT(table.rows.size == 1);
+  racktables_drop_Table(&table);
+  racktables_drop_Walk(&made.ok);
+}
+
 // A walk that has read one reply, in which the counter is this much below the largest.
 static racktables_Walk walk_short_by(uint8_t amount) {
   uint8_t packet[sizeof reply];
@@ -219,6 +238,7 @@ int main(void) {
   test_single_request();
   test_single_reply();
   test_walk();
+  test_asking_for_less();
   test_comparison();
   test_extreme_times_and_ceilings();
   test_every_one_byte_change();
