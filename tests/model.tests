@@ -154,13 +154,45 @@ test "a walk gives the device's table, however its replies are cut up, repeated 
   expect poll.table().is_complete and poll.table().rows == expected
 }
 
+// What becomes of a request. Unless it's answered in time, the caller asks for less. The reply may
+// then arrive before the next request is sent, or after it, or never.
+type Fate = answered | late | later | lost
+
+test "a walk gives the device's table, whenever and however often it asks for less" (
+  device: Device,
+  columns: Columns,
+  batch_size: Count,
+  fates: List<Fate>,
+) {
+  var poll = device.start_walk(columns, batch_size), delayed = List<List<u8>>()
+  for id in 0..=fates.size + 44 {
+    :send(packet) = poll.next_request(i32(id)) else break
+    if delayed.pop() is some(stale) { expect poll.receive(stale) == :unexpected }
+
+    reply = device.answer(packet)
+    fate = fates.get(id) else :answered
+    if fate is :answered {
+      expect poll.receive(reply) == :accepted
+      continue
+    }
+
+    before = poll.table()
+    took_step = poll.ask_for_less()
+    expect poll.table() == before
+    if fate is :late { expect (poll.receive(reply) is :accepted) == not took_step }
+    if fate is :later { delayed.push(reply) }
+  }
+
+  expect poll.table().is_complete and poll.table().rows == device.expected_rows(columns)
+}
+
 // With so few ids, the caller often gives one again.
 type Id = i32 where -3 <= it <= 3
 
 // The network can deliver the reply to any request so far, counting back from the latest.
-type Event = ask(Id) | deliver(u8)
+type Event = ask(Id) | deliver(u8) | ask_for_less
 
-// A walk's question only changes when it accepts a reply, which begins a new round.
+// A walk's question only changes when it accepts a reply or steps down, which begins a new round.
 data Sent { id: Id, round: Int, reply: List<u8> }
 
 test "whatever ids are given, a reply is never taken for the answer to another request" (
@@ -190,6 +222,9 @@ test "whatever ids are given, a reply is never taken for the answer to another r
           expect sent.round == round
           round += 1
         }
+      }
+      :ask_for_less => {
+        if poll.ask_for_less() { round += 1 }
       }
     }
   }
