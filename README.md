@@ -21,6 +21,8 @@ port	name	status	bytes in
 ```
 A `-` is a missing cell, and a `?` is one that a failed walk never reached. It also knows the tables `neighbors`, `power` and `checks`.
 
+Each walk starts with a batch of 20, and a request gets three tries of a second each. If none is answered, rackpoll asks for less and tries the smaller request once, and so on down. Once one is answered, the next gets three tries again. When there's nothing smaller, or at once on a socket's error, it says "no reply" and gives up.
+
 `traffic SECONDS` polls twice, waiting 1 to 3600 seconds between, and prints each port's rates. The pretend rack's counters stand still.
 
 ```sh
@@ -123,6 +125,7 @@ The *interval* runs from the earlier poll's beginning to the later's beginning, 
 - A walk has no limit on rows, and remembers every id that it has sent. Your own deadline has to end an endless one.
 - A tag of several bytes, or a number over 32 bits in the identifier that names a value, makes the whole packet damaged, even past a column's end. The walk goes on waiting.
 - One walk can't know another's ids, which is why they should share a counter. If two walks use the same id, a late or repeated reply to one can pass for the answer to the other. It can end a column early, so that a "complete" table lacks values.
+- Time lost in only one of two polls, such as in timeouts before asking for less, skews their rates. The interval runs between the polls' beginnings, and not between a counter's two readings. So if polls begin 10 seconds apart, and the later one loses 4 before its first reply, its rates are 40% too high. Time lost in the earlier one makes them too low. The increases are still exact.
 - A cleared counter can pass for a gain or a wrap that fits the allowance.
 - An uptime's wrap, at 497 days, looks like a restart.
 - Only a marker's two readings are compared. If it changes and changes back, that isn't seen. Nor is a change in the middle of a walk, between the readings of a row's marker and its counter.
@@ -155,7 +158,7 @@ The header from `stet release` lists the claims on each call. One from `stet bui
 - They're about the Stet source, and not the C that's generated around it. A `kind` from C is checked at run time.
 
 ## What's only tested
-- That a sound device's walk finishes with the right table. Generated devices are compared with a direct lookup, whatever they give beyond a column and whatever ids they're asked with.
+- That a sound device's walk finishes with the right table. Generated devices are compared with a direct lookup, whatever they give beyond a column, whatever ids they're asked with, and whenever and however often the walk asks for less.
 - That a long walk's time is about linear in its requests, with a million ids in each of four orders.
 - That comparing takes time about linear in the rows, with half a million of them.
 - Which error `compare_polls` gives when several apply.

@@ -8,7 +8,6 @@ import socket
 import sys
 
 GET, GET_BULK = 0xA0, 0xA5
-MAX_BINDING_BYTES = 1400
 
 
 def element(tag, content):
@@ -84,6 +83,8 @@ RACK = {
 
 
 class Agent:
+    max_binding_bytes = 1400
+
     def __init__(self, values):
         self.values = values
         self.names = sorted(values)
@@ -120,7 +121,7 @@ class Agent:
                     return reply(asked, status=2, index=at + 1)
                 names[at] = found or name
                 binding = element(0x30, identifier(names[at]) + (self.values[found] if found else b"\x82\0"))
-                if len(bindings + binding) > MAX_BINDING_BYTES:
+                if len(bindings + binding) > self.max_binding_bytes:
                     return reply(bindings) if kind == GET_BULK else reply(b"", status=1)
                 bindings += binding
         return reply(bindings)

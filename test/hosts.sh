@@ -20,4 +20,14 @@ compile long_test
 tmp/long_test
 
 compile rackpoll
-python3 -B -m unittest discover -s hosts
+
+# These tests mostly wait for rackpoll's timeouts, so their files run side by side.
+runs=
+for file in hosts/test_*.py; do
+  python3 -B -m unittest discover -s hosts -p "${file#hosts/}" &
+  runs="$runs $!"
+done
+
+status=0
+for run in $runs; do wait "$run" || status=1; done
+exit $status

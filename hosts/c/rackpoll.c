@@ -120,11 +120,13 @@ static int32_t next_id(void) {
 // Returns true if the packet is the reply that `reader` is waiting for.
 typedef bool Accepts(void *reader, racktables_Bytes packet);
 
-// Sends a request until a reply is accepted. Returns false, with errno set, if none comes.
-static bool exchange(int device, racktables_U8List request, Accepts *accepts, void *reader) {
+typedef enum { ANSWERED, TIMED_OUT, SOCKET_FAILED } Outcome;
+
+// Sends a request until a reply is accepted, at most `tries` times. Sets errno if none is.
+static Outcome exchange(int device, racktables_U8List request, int tries, Accepts *accepts, void *reader) {
   static uint8_t packet[65536];
-  for (int try = 0; try < TRIES; try++) {
-    if (send(device, request.data, request.size, 0) < 0) return false;
+  for (int try = 0; try < tries; try++) {
+    if (send(device, request.data, request.size, 0) < 0) return SOCKET_FAILED;
 
     // Stray packets don't extend the wait.
     int64_t deadline = now_ms() + TIMEOUT_MS, left;
@@ -132,19 +134,31 @@ static bool exchange(int device, racktables_U8List request, Accepts *accepts, vo
       int ready = poll(&(struct pollfd){.fd = device, .events = POLLIN}, 1, (int)left);
       if (ready == 0) break;
       ssize_t size = ready < 0 ? -1 : recv(device, packet, sizeof packet, 0);
-      if (size < 0) return false;
-      if (accepts(reader, (racktables_Bytes){packet, (size_t)size})) return true;
+      if (size < 0) return SOCKET_FAILED;
+      if (accepts(reader, (racktables_Bytes){packet, (size_t)size})) return ANSWERED;
     }
   }
 
   errno = ETIMEDOUT;
-  return false;
+  return TIMED_OUT;
 }
 
 static bool walk_accepts(void *walk, racktables_Bytes packet) {
   racktables_Receipt receipt = racktables_Walk_receive(walk, packet);
   if (receipt.kind == racktables_Receipt_undecodable) put(stderr, racktables_ReplyError_message(receipt.undecodable), '\n');
   return receipt.kind == racktables_Receipt_accepted;
+}
+
+// Sends one of a walk's requests, and asks for less if it isn't answered. Returns how many tries
+// the next request gets, or else says why there can't be one and returns 0.
+static int try_request(int device, racktables_U8List request, int tries, racktables_Walk *walk) {
+  Outcome outcome = exchange(device, request, tries, walk_accepts, walk);
+  if (outcome == ANSWERED) return TRIES;
+
+  int problem = errno;  // A call to the library may change it.
+  if (outcome == TIMED_OUT && racktables_Walk_ask_for_less(walk)) return 1;
+  fprintf(stderr, "no reply: %s\n", strerror(problem));
+  return 0;
 }
 
 // Walks as far as the device allows. Returns false, and makes no walk, if it can't be started.
@@ -156,10 +170,9 @@ static bool run(int device, const racktables_Settings *settings, const racktable
   }
 
   *walk = made.ok;
-  for (bool goes_on = true; goes_on;) {
+  for (int tries = TRIES; tries > 0;) {
     racktables_Step step = racktables_Walk_next_request(walk, next_id());
-    goes_on = step.kind == racktables_Step_send && exchange(device, step.send, walk_accepts, walk);
-    if (step.kind == racktables_Step_send && !goes_on) perror("no reply");
+    tries = step.kind == racktables_Step_send ? try_request(device, step.send, tries, walk) : 0;
     if (step.kind == racktables_Step_failed) put(stderr, racktables_WalkError_message(&step.failed), '\n');
     if (step.kind == racktables_Step_used_id) fputs("the walk has used every request id\n", stderr);
     racktables_drop_Step(&step);
@@ -227,7 +240,7 @@ static const char *read_uptime(int device, const racktables_Settings *settings, 
 
   racktables_U8ListOrRequestError packet = racktables_encode_request(&get.request);
   if (packet.kind == racktables_U8ListOrRequestError_failed) return "the request isn't valid";
-  const char *problem = exchange(device, packet.ok, get_accepts, &get) ? NULL : strerror(errno);
+  const char *problem = exchange(device, packet.ok, TRIES, get_accepts, &get) == ANSWERED ? NULL : strerror(errno);
   racktables_drop_U8List(&packet.ok);
   if (problem) return problem;
 

@@ -1,0 +1,94 @@
+"""Runs the built rackpoll against pretend devices that leave requests unanswered, over UDP."""
+import errno
+import os
+import time
+import unittest
+
+from fake_rack import BYTES_IN, GET, GET_BULK, NAME, STATUS, Agent, listen, number, octets, read_identifier, split
+from test_rackpoll import HEADING, poll, run_on_port
+from test_traffic import STILL, SWITCH, reply_to
+
+NO_REPLY = f"no reply: {os.strerror(errno.ETIMEDOUT)}\n"
+
+
+def ports(count):
+    """Returns the values of a device that has all three columns for each port."""
+    values = {}
+    for port in range(1, count + 1):
+        values[(*NAME, port)] = octets(b"GigabitEthernet1/0/%d Interface" % port)
+        values[(*STATUS, port)] = number(1)
+        values[(*BYTES_IN, port)] = number(2**40 + port, 0x46)
+    return values
+
+
+def printed(count):
+    rows = (f'{port}\t"GigabitEthernet1/0/{port} Interface"\t1\t{2**40 + port}\n' for port in range(1, count + 1))
+    return HEADING + "".join(rows)
+
+
+class Watched(Agent):
+    """Notes each request's identifiers and its batch, which is 1 for a get-next and "get" for a get.
+    It doesn't answer if `ignores` is true of the batches so far."""
+
+    def __init__(self, values, ignores=lambda batches: False):
+        super().__init__(values)
+        self.ignores, self.batches, self.asked = ignores, [], []
+
+    def replies(self, request):
+        kind, body = split(split(request)[0][1])[2]
+        _, _, (_, repetitions), (_, asked) = split(body)
+        self.batches.append({GET: "get", GET_BULK: int.from_bytes(repetitions, "big")}.get(kind, 1))
+        self.asked.append([read_identifier(split(binding)[0][1]) for _, binding in split(asked)])
+        return [] if self.ignores(self.batches) else super().replies(request)
+
+
+class AskingForLess(unittest.TestCase):
+    def test_a_device_that_ignores_large_batches(self):
+        device = Watched(ports(12), lambda batches: batches[-1] > 5)
+        self.assertEqual(poll(device, "ports"), (0, printed(12), ""))
+        self.assertEqual(device.batches, [20, 20, 20, 10, 5, 5, 5])
+
+    def test_a_network_that_loses_large_replies(self):
+        class Narrow(Watched):
+            max_binding_bytes = 60_000
+
+            def replies(self, request):
+                return [reply for reply in super().replies(request) if len(reply) <= 1472]
+
+        device = Narrow(ports(52))
+        self.assertEqual(poll(device, "ports"), (0, printed(52), ""))
+        self.assertEqual(device.batches, [20] * 3 + [10] * 6)
+
+    def test_it_gives_up_when_there_is_nothing_smaller(self):
+        device = Watched(ports(12), lambda batches: True)
+        self.assertEqual(poll(device, "ports", "v1"), (1, HEADING, NO_REPLY))
+        self.assertEqual(device.asked, [[NAME, STATUS, BYTES_IN]] * 3 + [[NAME]])
+
+    def test_after_an_answer_even_too_big_the_next_request_gets_three_tries(self):
+        class Fussy(Watched):
+            def replies(self, request):
+                replies = super().replies(request)
+                return [reply_to(request, [], status=1)] if self.batches[-1] == 10 else replies
+
+        device = Fussy(ports(3), lambda batches: batches[-1] > 2)
+        self.assertEqual(poll(device, "ports"), (0, printed(3), ""))
+        self.assertEqual(device.batches, [20, 20, 20, 10, 5, 5, 5, 2, 2])
+
+    def test_a_socket_error_ends_the_walk_at_once(self):
+        # A socket that's connected elsewhere keeps the port, and refuses rackpoll's packets.
+        with listen(0, timeout=0.05) as listener:
+            listener.connect(listener.getsockname())
+            began = time.monotonic()
+            result = run_on_port(listener.getsockname()[1])
+        self.assertEqual(result, (1, HEADING, f"no reply: {os.strerror(errno.ECONNREFUSED)}\n"))
+        self.assertLess(time.monotonic() - began, 3)
+
+    def test_each_walk_starts_at_20_and_an_uptime_just_gets_three_tries(self):
+        device = Watched(SWITCH, lambda batches: len(batches) in (1, 2, 3, 5, 6))
+        self.assertEqual(poll(device, "traffic 1"), (0, STILL, ""))
+        self.assertEqual(device.batches, [20, 20, 20, 10, "get", "get", "get", 20, "get"])
+
+        device = Watched(SWITCH, lambda batches: batches[-1] == "get")
+        error = f"the uptime couldn't be read: {os.strerror(errno.ETIMEDOUT)}\n"
+        self.assertEqual(poll(device, "traffic 1"), (1, "", error))
+        self.assertEqual(device.batches, [20, "get", "get", "get"])
