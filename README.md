@@ -128,7 +128,7 @@ The *interval* runs from the earlier poll's beginning to the later's beginning, 
 - Time lost in only one of two polls, such as in timeouts before asking for less, skews their rates. The interval runs between the polls' beginnings, and not between a counter's two readings. So if polls begin 10 seconds apart, and the later one loses 4 before its first reply, its rates are 40% too high. Time lost in the earlier one makes them too low. The increases are still exact.
 - A cleared counter can pass for a gain or a wrap that fits the allowance.
 - An uptime's wrap, at 497 days, looks like a restart.
-- Only a marker's two readings are compared. If it changes and changes back, that isn't seen. Nor is a change in the middle of a walk, between the readings of a row's marker and its counter.
+- Only a marker's two readings are compared. If it changes and changes back, that isn't seen. Nor is a change in the middle of a walk, between the readings of a row's marker and its counter. Those are further apart once a walk has halved its columns, since it then reads some columns to their end before it starts others.
 - Once the allowance reaches 2^32, a 32-bit counter's small gains are `ambiguous`, and at twice that, all are. For `traffic` over v1, those are spans of about 29 and 57 seconds.
 
 ## What's proved
