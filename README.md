@@ -138,23 +138,24 @@ The *interval* runs from the earlier poll's beginning to the later's beginning, 
 - **Rows.** A row's key spells its whole index, with nothing dropped. Each cell holds only a value that came under exactly that column and index, and in that column's place in the reply. Rows are in order, no index has two, and each has a value.
 - **Gaps.** Unless a reply reports an error or ends the walk with one, every value that it gives in a column's place for that column's cells reaches the table. A cell is only missing once the walk has passed it or its column has ended, and a present or missing cell never changes. A complete table has no unread cells.
 - **Ends.** A column only moves to an identifier that the device gave for it. It only ends when the device gives one beyond it or an end of view, or answers a get-next with a "no such name" that blames it. A table is complete exactly when every column has ended with no error.
-- **Order.** Identifiers are compared number by number. An accepted reply of values that fails to advance ends the walk with an error, for good. The one exception is an identifier beyond its column, which never counts as failing to advance, wherever it comes.
-- **Errors.** An error status never fills a cell. "Too big" halves the batch, then the columns, and then ends the walk. Apart from that and the "no such name" above, every error status ends the walk, and is reported. A reply with no error status only ends the walk if it has the wrong number of values, fails to advance or has an index that the key reader refuses. The last two errors name the identifier and its column, and the values before it in the reply are kept.
-- **Asking for less.** It never changes the table, moves a column or fails a walk. It takes a step exactly when the walk isn't over and its request is for more than one value, and that step halves the batch, or else the request's columns. Otherwise it changes nothing. Only this and "too big" change either size.
+- **Order.** Identifiers are compared number by number. An accepted reply of values that fails to advance ends the walk with an error, for good. Two things never count as failing to advance, wherever they come: an identifier beyond its column, and an end of view, whatever identifier it carries.
+- **Errors.** An error status never fills a cell. "Too big" halves the batch, then the columns, and then fails the walk. Apart from that and the "no such name" above, every error status fails the walk, and is reported. A reply with no error status only fails the walk if it has the wrong number of values, fails to advance or has an index that the key reader refuses. The last two errors name the identifier and its column, and the values before it in the reply are kept.
+- **Asking for less.** It never changes the table, moves a column or fails a walk. It takes a step exactly when the walk isn't over and its request is for more than one value, and that step halves the batch, or else the request's columns. Otherwise it changes nothing. Only this and "too big" change the batch, or how many columns a request may have.
 - **Counters.** A 32-bit or 64-bit counter is decoded whenever it fits its type, and is exactly the number that its bytes spell.
 - **Stray packets.** A packet is accepted exactly when it decodes and has the awaited id, version and community. Any other changes nothing.
 - **Comparing.** Two polls are compared unless one of the four refusals applies, and an error is true of them. The interval, whether it's complete, the rows and each cell are as described above. A row is paired with what the earlier walk has under the same whole index.
 - **Increases.** An increase is the one amount that takes that row's counter from its earlier reading to its later within the allowance, with any number of wraps at 32 bits and none at 64. So it's exactly what the counter gained, if that kept to its ceiling, wasn't cleared and didn't pass 64 bits.
 - **Restarts and markers.** No increase is given if the later uptime could be that of a device that started after the earlier poll began. None is given unless both walks have read each of the row's markers, and found the same.
-- **Crashes.** No packet, and no polls, roles or times, make the library panic or loop forever, unless memory runs out.
+- **Crashes.** No packet, and no polls, roles or times, make the library panic, unless memory runs out. Reading a packet, asking for less and comparing never loop forever.
 
 The header from `stet release` lists the claims on each call. One from `stet build` calls them all "not proved", only because that command skips the proofs.
 
 ## Where the proofs stop
 - What bytes spell is defined in [src/wire.stet](src/wire.stet), and by each `is_spelled_by`. That those match the RFCs is only tested, with samples from another encoder.
-- Each claim is about one call. That a whole walk finishes is only tested.
+- Each claim is about one call. That a whole walk finishes is only tested, and so is that asking for less leads to the same finished table.
+- "Missing" and "complete" take the device at its word. A value that it skips shows as missing. So does one that it would give out of order after its column's end, unless a batch runs on far enough to see it and fail the walk.
 - The claims on increases and restarts take your times and uptimes as true, and the device's clock as running at the rate of yours.
-- Damage that leaves a packet well formed can't be seen.
+- Damage that leaves a packet well formed can't be seen. Nor can who sent a packet, so your program has to check that.
 - They're about the Stet source, and not the C that's generated around it. A `kind` from C is checked at run time.
 
 ## What's only tested
@@ -162,7 +163,7 @@ The header from `stet release` lists the claims on each call. One from `stet bui
 - That a long walk's time is about linear in its requests, with a million ids in each of four orders.
 - That comparing takes time about linear in the rows, with half a million of them.
 - Which error `compare_polls` gives when several apply.
-- That the key reader accepts every well-formed index, and gives each part its field's type.
+- That the key reader accepts every well-formed index, and splits it into parts of the right types and lengths.
 - Which settings and layouts `Walk_new` accepts, and which error it, `encode_request` or `decode_reply` gives for what it refuses.
 - That a request's lengths and numbers are in their shortest form.
 - `parse_oid`, printing (which includes working out a rate from an increase), the C interface (with Valgrind, where it's installed) and rackpoll, over UDP with lost, repeated and damaged packets. None of it has met a real device yet.
