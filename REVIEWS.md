@@ -23,3 +23,36 @@ Each of these follows a ticket, README.md or NOTES.md, but could hurt a user. Th
 7. **One value that can't arrive ends the whole walk, even if it's outside the table.** With replies over 1,472 bytes lost, a check with 2,000 bytes of full output, in the column after the one that `checks` reads, makes it say "no reply" and exit with 1, though it has every row. A 1,600-byte name on port 3 of 12 costs every later row, in all three columns.
 8. **An empty reply to a get-bulk fails the walk for good,** and asking for less is then a no. A device that cuts its batches to whole rows would send one when a row doesn't fit, where fewer columns might do.
 9. **Bytes are printed as text or hex by their look.** `neighbors` prints the hardware address 3c:52:28:41:42:43 as `"<R(ABC"`. A name with an accent, or a closing zero byte, is printed in hex.
+
+## 2027-01-09, at 4d01d1a
+This one looked where the review above didn't. It found one small bug in rackpoll, and none in the library.
+
+### Bug: with standard output closed, rackpoll sends its table to the device, and can exit with 0
+- **Input.** Build rackpoll and start the pretend rack, as README.md's "Try it" does. Then run its `ports` command with `stdbuf -oL` before it and `>&-` after it.
+- **Right answer.** "the table couldn't be written", and exit 1. NOTES.md says that rackpoll "exits with 0 only if the table is complete and all of it was written". The device should get nothing but requests.
+- **What it did.** It said nothing and exited with 0. Each line of the table went to the device as a datagram, and the first crashed the pretend rack. `traffic 1` does the same.
+- **Also.** Without `stdbuf` it rightly exits with 1, but a 500-port table still goes to the device, in three datagrams. With `2>&-`, error messages go there.
+
+It takes an unusual way of starting rackpoll. With standard input closed too, it rightly exits with 1 and sends only requests.
+
+### What was tried
+All of it ran against the released C library, with pretend devices. No real device was at hand.
+
+- Eight threads walking and comparing at the same time, on 128 KB stacks, with a short run under Helgrind. A `fork`, and 200,000 pairs of polls in one process, whose memory stayed level.
+- Running out of memory inside `racktables_TRY`, at 25,000 limits, some under Valgrind, and a bad `kind`. The header as C99, C11, C2x and C++, and the archive in a shared object.
+- Printing and parsing, against Python: 6,561 IPv6 addresses, and 200,000 each of strings, hardware addresses, numbers, rates and texts for `parse_oid`. Also 20,000 requests, byte for byte against another encoder's shortest form.
+- Nine shapes of index that might upset hashing or sorting, each arriving in four orders. 320,000 rows took 3.4 s at most.
+- rackpoll over IPv6, against an echo of its own requests and with its outputs closed, and the limits in README.md and NOTES.md that are listed below.
+
+### For the owner to decide
+These go on from the list above. Each follows a ticket, README.md or NOTES.md, but could hurt a user. The first five give a wrong or misleading answer, and exit with 0.
+
+10. **A device that refreshes its counters only now and then gives false rates.** A port carries a steady 1,000,000 bytes a second, and its counters are refreshed every 5 s. `traffic 1` printed `0.000` in one run, and `4995004.995` in another. README.md doesn't give this limit.
+11. **Time that the caller's clock misses makes a spike, and can hide a restart.** The same port's uptime and counters gain an hour during `traffic 1`, and it prints `3597402597.402`, though the two uptimes show the hour. A device that restarts in that hour gets a rate too, if its uptime ends up higher than before. README.md asks for a clock that never stops, but rackpoll's own, `CLOCK_MONOTONIC`, stops while Linux is suspended. The device imitated this, and no machine was suspended.
+12. **A restart in the middle of a walk gives a "complete" table that the device never had.** A 40-port switch restarts after the first reply, and numbers its ports the other way round. `ports` lists 20 names twice, and the other 20 not at all.
+13. **One wrong identifier can blank the rest of a column.** Over v1, one flipped bit turns port 3's name from 2.3 into 3.3. The table is complete, with the names of ports 3 to 12 missing.
+14. **"Can't be read" looks like "isn't there".** Over v1, `ports` shows `-` for every port's bytes, though the device has the 32-bit counters that `traffic` reads. `power` on a device with no such table prints just the heading.
+15. **One odd row costs every row after it.** A device writes its first neighbor's address with a length before it, as `1.4.10.0.0.1`. `neighbors` reports that, and prints none of the 49 good rows.
+16. **An odd value outside the table fails the walk.** The value just after the names has a tag of several bytes, or a number over 32 bits in its identifier. `ports` reads all 12 rows, but takes 12 s, and then says "no reply" and exits with 1, though every request was answered.
+17. **rackpoll has no deadline for a walk,** though README.md tells a caller to have one. Against a device whose rows never end, it had used 230 MB after 10 s and printed nothing, and had to be stopped.
+18. **A v1 "no such name" that blames no column fails the walk,** even when only one was asked for. `neighbors` has every row, but exits with 1.
