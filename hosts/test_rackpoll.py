@@ -16,10 +16,10 @@ PORTS = HEADING + (
 )
 
 
-def poll_into(out, agent, table, version="v2c", community="public"):
+def poll_into(out, agent, table, version="v2c", community="public", program=("tmp/rackpoll",)):
     """Runs rackpoll with its output in `out`, and returns its exit status and errors."""
-    with listen(0, timeout=0.05) as listener:
-        command = ["tmp/rackpoll", "127.0.0.1", str(listener.getsockname()[1]), version, community, *table.split(" ")]
+    with listen(0, timeout=0.01) as listener:
+        command = [*program, "127.0.0.1", str(listener.getsockname()[1]), version, community, *table.split(" ")]
         with subprocess.Popen(command, stdout=out, stderr=subprocess.PIPE, text=True) as process:
             while process.poll() is None:
                 try:
@@ -29,10 +29,10 @@ def poll_into(out, agent, table, version="v2c", community="public"):
             return process.returncode, process.stderr.read()
 
 
-def poll(agent, table, version="v2c", community="public"):
+def poll(agent, table, version="v2c", community="public", program=("tmp/rackpoll",)):
     """Returns rackpoll's exit status, output and errors."""
     with tempfile.TemporaryFile("w+") as out:
-        status, errors = poll_into(out, agent, table, version, community)
+        status, errors = poll_into(out, agent, table, version, community, program)
         out.seek(0)
         return status, out.read(), errors
 

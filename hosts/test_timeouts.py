@@ -1,11 +1,13 @@
 """Checks that the built rackpoll warns when timeouts may have skewed its rates."""
+import random
 import unittest
 
 import test_rackpoll
 from fake_rack import BYTES_IN, BYTES_OUT, NAME, STATUS, UPTIME, number, octets
-from test_asking_for_less import Watched
+from fake_time import RATE, SILENCE, Timed, pause, poll_timed, rates_in, steady_switch
+from test_asking_for_less import NO_REPLY, Watched
 from test_rackpoll import poll
-from test_traffic import DAY, HEADING
+from test_traffic import DAY, HEADING, is_get, reply_to
 
 WARNING = "timeouts may have skewed the rates: try a longer wait\n"
 USUAL = HEADING + '1\t"uplink"\t0.000\t0.000\n'
@@ -24,6 +26,37 @@ def ignoring(*packets):
     return Watched(ONE_PORT, lambda batches: len(batches) in packets)
 
 
+class Lossy(Timed):
+    """A steady switch with a list of fates for the tries of each stage: the earlier walk, its uptime,
+    the later walk and its uptime. When a list runs out, it answers. It counts each stage's timeouts."""
+
+    def __init__(self, port_count, *fates):
+        self.port_count, self.fates = port_count, [iter(stage) for stage in fates]
+        self.stage, self.timeouts, self.held = 0, [0, 0, 0, 0], []
+
+    def replies_at(self, ms, request):
+        if is_get(request) != (self.stage % 2 == 1):
+            self.stage += 1
+
+        replies = steady_switch(self.port_count, ms, DAY + ms // 10).replies(request)
+        fate = next(self.fates[self.stage], "answered")
+        if fate == "answered":
+            replies, self.held = self.held + replies, []
+            return replies
+
+        self.timeouts[self.stage] += 1
+        if fate == "late":
+            self.held += replies
+        return [pause(1000), reply_to(request, [], community=b"other")] if fate == "stray" else [SILENCE]
+
+
+def draw_fates(draw, longest_run):
+    """Returns a few runs of timeouts, each followed by an answer. Only one run is longer than 2."""
+    runs = [draw.randint(0, longest_run)] + [draw.choice([0, 0, 1, 2]) for _ in range(draw.randint(0, 4))]
+    draw.shuffle(runs)
+    return [fate for run in runs for fate in [*draw.choices(["lost", "late", "stray"], k=run), "answered"]]
+
+
 class Timeouts(unittest.TestCase):
     def test_a_lost_try_in_either_walk_or_both_gives_one_warning(self):
         for lost, batches in [([3], [20, "get", 20, 20, "get"]), ([1], [20, 20, "get", 20, "get"]),
@@ -38,3 +71,39 @@ class Timeouts(unittest.TestCase):
         self.assertEqual(poll(device, "traffic 1"), (0, USUAL, ""))
         self.assertEqual(device.batches, [20, "get", "get", 20, "get", "get"])
         self.assertEqual(poll(ignoring(1), "ports"), (0, test_rackpoll.HEADING + '1\t"uplink"\t1\t5\n', ""))
+
+    def test_one_timeout_in_each_walk_passes_at_10_seconds_and_not_at_9(self):
+        for seconds, expected in (10, (0, "")), (9, (1, WARNING)):
+            status, _, errors = poll_timed(Lossy(1, ["lost"], [], ["lost"], []), f"traffic {seconds}")
+            self.assertEqual((status, errors), expected)
+
+    def test_a_walk_that_fails_still_counts_its_timeouts(self):
+        # Over v1, it gives up after three tries and one smaller one.
+        for seconds, errors in (40, NO_REPLY), (39, NO_REPLY + WARNING):
+            device = Lossy(1, [], [], ["lost"] * 4, [])
+            self.assertEqual(poll_timed(device, f"traffic {seconds}", "v1"), (1, HEADING, errors))
+
+    def test_there_is_no_warning_without_a_table(self):
+        status, output, errors = poll_timed(Lossy(1, ["lost"], [], [], ["lost"] * 3), "traffic 1")
+        self.assertEqual((status, output, errors), (1, "", NO_REPLY.replace("no reply", "the uptime couldn't be read")))
+
+    def test_whatever_times_out_a_rate_is_within_a_tenth_or_has_a_warning(self):
+        for seed in range(200):
+            draw = random.Random(seed)
+            version, port_count = draw.choice(["v1", "v2c"]), draw.choice([1, 3, 25])
+            fates = [draw_fates(draw, longest) if draw.random() < 0.7 else [] for longest in (3, 2, 3, 2)]
+            seconds = draw.choice([1, 9, 10, 19, 20, 29, 30, 39, 40, draw.randint(1, 100), 3600])
+            device = Lossy(port_count, *fates)
+            status, output, errors = poll_timed(device, f"traffic {seconds}", version)
+            rates = rates_in(output)
+
+            with self.subTest("the harm", seed=seed):
+                self.assertEqual(len(rates), 2 * port_count)
+                for rate in rates if status == 0 else []:
+                    # A long span leaves a 32-bit counter with no rate.
+                    if (version, rate) != ("v1", "ambiguous"):
+                        self.assertAlmostEqual(float(rate), RATE, delta=RATE / 10)
+
+            with self.subTest("the rule", seed=seed):
+                earlier, _, later, _ = device.timeouts
+                self.assertEqual((status, errors), (1, WARNING) if 10 * max(earlier, later) > seconds else (0, ""))

@@ -20,6 +20,7 @@ compile long_test
 tmp/long_test
 
 compile rackpoll
+compile rackpoll_fake_time
 
 # These tests mostly wait for rackpoll's timeouts, so their files run side by side.
 runs=
