@@ -18,6 +18,7 @@ None.
 12. Two polls' rows pair only when their whole keys match, and comparing changes neither poll.
 13. Asking for less never changes what the table has, and never fails a walk.
 14. A sound device's finished table is the same, whenever and however often the daemon asks for less.
+15. When `traffic` exits with 0, timeouts haven't skewed a steady rate by more than a tenth.
 
 ## Other rules
 - A value of an unknown type, or one that doesn't fit its type, is returned as `unreadable` with its raw bytes, and the walk goes on. So is a no-such-object, no-such-instance or end of view that has content.
@@ -36,3 +37,4 @@ None.
 - rackpoll exits with 0 only if the table is complete and all of it was written, and for `traffic` that takes both walks. It refuses a port number outside 1 to 65535.
 - rackpoll counts "too big" as an answer, so the request after it gets three tries. A stray or damaged packet isn't one.
 - `traffic` takes its seconds as plain digits, and a port's name from ifDescr, as `ports` does. It goes on after a walk that fails, but stops at once if it can't read an uptime. An uptime has to be the time ticks of sysUpTime.0.
+- The warning about timeouts comes with any table of rates that earns it, even after a walk that failed, and never without a table. A try that gets only stray or damaged packets has timed out.

@@ -34,7 +34,9 @@ port	name	bytes in/s	bytes out/s
 2	"nas"	missing	missing
 10	"camera"	0.000	0.000
 ```
-The name is a marker (below). Version 2c reads the 64-bit byte counters, with a ceiling of 50,000,000,000 a second, and version 1 the 32-bit ones, with 150,000,000. It exits with 0 only if both walks were complete. If it can't read an uptime, it says so, prints no table and exits with 1.
+The name is a marker (below). Version 2c reads the 64-bit byte counters, with a ceiling of 50,000,000,000 a second, and version 1 the 32-bit ones, with 150,000,000. It exits with 0 only if both walks were complete. If it can't read an uptime, it says so, prints no table and exits with 1. Messages go to standard error.
+
+Timeouts skew rates, so `traffic` counts each walk's tries that time out, even if a late reply then comes. Tries for the uptime don't count. If ten times either walk's count exceeds SECONDS, it prints the table, says "timeouts may have skewed the rates: try a longer wait", and exits with 1. So one timeout in each walk passes at a wait of 10, and not at 9.
 
 ## Walk a table
 dist/c/racktables.h documents every type and call, and [rackpoll.c](hosts/c/rackpoll.c) is a whole program. Each name below begins with `racktables_`.
@@ -125,7 +127,8 @@ The *interval* runs from the earlier poll's beginning to the later's beginning, 
 - A walk has no limit on rows, and remembers every id that it has sent. Your own deadline has to end an endless one.
 - A tag of several bytes, or a number over 32 bits in the identifier that names a value, makes the whole packet damaged, even past a column's end. The walk goes on waiting.
 - One walk can't know another's ids, which is why they should share a counter. If two walks use the same id, a late or repeated reply to one can pass for the answer to the other. It can end a column early, so that a "complete" table lacks values.
-- Time lost in only one of two polls, such as in timeouts before asking for less, skews their rates. The interval runs between the polls' beginnings, and not between a counter's two readings. So if polls begin 10 seconds apart, and the later one loses 4 before its first reply, its rates are 40% too high. Time lost in the earlier one makes them too low. The increases are still exact.
+- Time lost in only one of two polls, such as in timeouts before asking for less, skews their rates. The interval runs between the polls' beginnings, and not between a counter's two readings. So if polls begin 10 seconds apart, and the later one loses 4 before its first reply, its rates are 40% too high. Time lost in the earlier one makes them too low. The increases are still exact. The library doesn't see timeouts, so your program has to count them, as rackpoll does.
+- A slow reply that doesn't time out can still skew a rate, and `traffic` gives no warning. Slow replies add up, and a walk that has asked for less needs more of them.
 - A cleared counter can pass for a gain or a wrap that fits the allowance.
 - An uptime's wrap, at 497 days, looks like a restart.
 - Only a marker's two readings are compared. If it changes and changes back, that isn't seen. Nor is a change in the middle of a walk, between the readings of a row's marker and its counter. Those are further apart once a walk has halved its columns, since it then reads some columns to their end before it starts others.
@@ -167,3 +170,4 @@ The header from `stet release` lists the claims on each call. One from `stet bui
 - Which settings and layouts `Walk_new` accepts, and which error it, `encode_request` or `decode_reply` gives for what it refuses.
 - That a request's lengths and numbers are in their shortest form.
 - `parse_oid`, printing (which includes working out a rate from an increase), the C interface (with Valgrind, where it's installed) and rackpoll, over UDP with lost, repeated and damaged packets. None of it has met a real device yet.
+- That when `traffic` exits with 0, timeouts haven't skewed a steady rate by more than a tenth. Generated losses are tried on a pretend clock, where a timeout is exactly a second. A real one can run a millisecond or so over.

@@ -6,7 +6,7 @@ import unittest
 
 from fake_rack import BYTES_IN, GET, GET_BULK, NAME, STATUS, Agent, listen, number, octets, read_identifier, split
 from test_rackpoll import HEADING, poll, run_on_port
-from test_traffic import STILL, SWITCH, reply_to
+from test_traffic import STILL, SWITCH, WARNING, reply_to
 
 NO_REPLY = f"no reply: {os.strerror(errno.ETIMEDOUT)}\n"
 
@@ -85,7 +85,7 @@ class AskingForLess(unittest.TestCase):
 
     def test_each_walk_starts_at_20_and_an_uptime_just_gets_three_tries(self):
         device = Watched(SWITCH, lambda batches: len(batches) in (1, 2, 3, 5, 6))
-        self.assertEqual(poll(device, "traffic 1"), (0, STILL, ""))
+        self.assertEqual(poll(device, "traffic 1"), (1, STILL, WARNING))
         self.assertEqual(device.batches, [20, 20, 20, 10, "get", "get", "get", 20, "get"])
 
         device = Watched(SWITCH, lambda batches: batches[-1] == "get")

@@ -7,9 +7,8 @@ from fake_rack import BYTES_IN, BYTES_OUT, NAME, STATUS, UPTIME, number, octets
 from fake_time import RATE, SILENCE, Timed, pause, poll_timed, rates_in, steady_switch
 from test_asking_for_less import NO_REPLY, Watched
 from test_rackpoll import poll
-from test_traffic import DAY, HEADING, is_get, reply_to
+from test_traffic import DAY, HEADING, WARNING, is_get, reply_to
 
-WARNING = "timeouts may have skewed the rates: try a longer wait\n"
 USUAL = HEADING + '1\t"uplink"\t0.000\t0.000\n'
 
 ONE_PORT = {

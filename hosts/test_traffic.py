@@ -11,6 +11,7 @@ DAY = 24 * 60 * 60 * 100
 HEADING = "port\tname\tbytes in/s\tbytes out/s\n"
 STILL = HEADING + '1\t"uplink"\t0.000\t0.000\n2\t"nas"\tmissing\tmissing\n'
 NO_UPTIME = "the uptime couldn't be read: the device's reply has none\n"
+WARNING = "timeouts may have skewed the rates: try a longer wait\n"
 
 SWITCH = {
     UPTIME: number(DAY, 0x43),

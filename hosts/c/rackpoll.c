@@ -122,11 +122,16 @@ typedef bool Accepts(void *reader, racktables_Bytes packet);
 
 typedef enum { ANSWERED, TIMED_OUT, SOCKET_FAILED } Outcome;
 
+typedef struct {
+  Outcome outcome;
+  int timeouts;  // How many tries timed out, even if a late reply then came.
+} Exchange;
+
 // Sends a request until a reply is accepted, at most `tries` times. Sets errno if none is.
-static Outcome exchange(int device, racktables_U8List request, int tries, Accepts *accepts, void *reader) {
+static Exchange exchange(int device, racktables_U8List request, int tries, Accepts *accepts, void *reader) {
   static uint8_t packet[65536];
   for (int try = 0; try < tries; try++) {
-    if (send(device, request.data, request.size, 0) < 0) return SOCKET_FAILED;
+    if (send(device, request.data, request.size, 0) < 0) return (Exchange){SOCKET_FAILED, try};
 
     // Stray packets don't extend the wait.
     int64_t deadline = now_ms() + TIMEOUT_MS, left;
@@ -134,13 +139,13 @@ static Outcome exchange(int device, racktables_U8List request, int tries, Accept
       int ready = poll(&(struct pollfd){.fd = device, .events = POLLIN}, 1, (int)left);
       if (ready == 0) break;
       ssize_t size = ready < 0 ? -1 : recv(device, packet, sizeof packet, 0);
-      if (size < 0) return SOCKET_FAILED;
-      if (accepts(reader, (racktables_Bytes){packet, (size_t)size})) return ANSWERED;
+      if (size < 0) return (Exchange){SOCKET_FAILED, try};
+      if (accepts(reader, (racktables_Bytes){packet, (size_t)size})) return (Exchange){ANSWERED, try};
     }
   }
 
   errno = ETIMEDOUT;
-  return TIMED_OUT;
+  return (Exchange){TIMED_OUT, tries};
 }
 
 static bool walk_accepts(void *walk, racktables_Bytes packet) {
@@ -149,30 +154,37 @@ static bool walk_accepts(void *walk, racktables_Bytes packet) {
   return receipt.kind == racktables_Receipt_accepted;
 }
 
+// A walk, and a count of what has happened to its requests.
+typedef struct {
+  racktables_Walk walk;
+  int timeouts;
+} CountedWalk;
+
 // Sends one of a walk's requests, and asks for less if it isn't answered. Returns how many tries
 // the next request gets, or else says why there can't be one and returns 0.
-static int try_request(int device, racktables_U8List request, int tries, racktables_Walk *walk) {
-  Outcome outcome = exchange(device, request, tries, walk_accepts, walk);
-  if (outcome == ANSWERED) return TRIES;
+static int try_request(int device, racktables_U8List request, int tries, CountedWalk *counted) {
+  Exchange sent = exchange(device, request, tries, walk_accepts, &counted->walk);
+  counted->timeouts += sent.timeouts;
+  if (sent.outcome == ANSWERED) return TRIES;
 
   int problem = errno;  // A call to the library may change it.
-  if (outcome == TIMED_OUT && racktables_Walk_ask_for_less(walk)) return 1;
+  if (sent.outcome == TIMED_OUT && racktables_Walk_ask_for_less(&counted->walk)) return 1;
   fprintf(stderr, "no reply: %s\n", strerror(problem));
   return 0;
 }
 
 // Walks as far as the device allows. Returns false, and makes no walk, if it can't be started.
-static bool run(int device, const racktables_Settings *settings, const racktables_Layout *layout, racktables_Walk *walk) {
+static bool run(int device, const racktables_Settings *settings, const racktables_Layout *layout, CountedWalk *counted) {
   racktables_WalkOrSetupError made = racktables_Walk_new(settings, layout);
   if (made.kind == racktables_WalkOrSetupError_failed) {
     put(stderr, racktables_SetupError_message(&made.failed), '\n');
     return false;
   }
 
-  *walk = made.ok;
+  *counted = (CountedWalk){.walk = made.ok};
   for (int tries = TRIES; tries > 0;) {
-    racktables_Step step = racktables_Walk_next_request(walk, next_id());
-    tries = step.kind == racktables_Step_send ? try_request(device, step.send, tries, walk) : 0;
+    racktables_Step step = racktables_Walk_next_request(&counted->walk, next_id());
+    tries = step.kind == racktables_Step_send ? try_request(device, step.send, tries, counted) : 0;
     if (step.kind == racktables_Step_failed) put(stderr, racktables_WalkError_message(&step.failed), '\n');
     if (step.kind == racktables_Step_used_id) fputs("the walk has used every request id\n", stderr);
     racktables_drop_Step(&step);
@@ -183,15 +195,15 @@ static bool run(int device, const racktables_Settings *settings, const racktable
 
 // Returns true if the table is complete.
 static bool show_table(int device, const racktables_Settings *settings, const Known *known) {
-  racktables_Walk walk;
-  if (!run(device, settings, &known->layout, &walk)) return false;
+  CountedWalk counted;
+  if (!run(device, settings, &known->layout, &counted)) return false;
 
-  racktables_Table table = racktables_Walk_table(&walk);
+  racktables_Table table = racktables_Walk_table(&counted.walk);
   puts(known->heading);
   print_table(&table);
   bool is_complete = table.is_complete;
   racktables_drop_Table(&table);
-  racktables_drop_Walk(&walk);
+  racktables_drop_Walk(&counted.walk);
   return is_complete;
 }
 
@@ -240,7 +252,7 @@ static const char *read_uptime(int device, const racktables_Settings *settings, 
 
   racktables_U8ListOrRequestError packet = racktables_encode_request(&get.request);
   if (packet.kind == racktables_U8ListOrRequestError_failed) return "the request isn't valid";
-  const char *problem = exchange(device, packet.ok, TRIES, get_accepts, &get) == ANSWERED ? NULL : strerror(errno);
+  const char *problem = exchange(device, packet.ok, TRIES, get_accepts, &get).outcome == ANSWERED ? NULL : strerror(errno);
   racktables_drop_U8List(&packet.ok);
   if (problem) return problem;
 
@@ -250,42 +262,49 @@ static const char *read_uptime(int device, const racktables_Settings *settings, 
 }
 
 typedef struct {
-  racktables_Walk walk;
+  CountedWalk counted;
   racktables_Timing timing;
 } Poll;
 
 // Walks a table, and then reads the uptime. Returns false, and leaves no walk, if it has no uptime.
 static bool make_poll(int device, const racktables_Settings *settings, const racktables_Layout *layout, Poll *made) {
   made->timing.began_ms = now_ms();
-  if (!run(device, settings, layout, &made->walk)) return false;
+  if (!run(device, settings, layout, &made->counted)) return false;
 
   const char *problem = read_uptime(device, settings, &made->timing.uptime);
   made->timing.ended_ms = now_ms() + 1;  // It's rounded up, so that the span is never too short.
   if (problem) {
     fprintf(stderr, "the uptime couldn't be read: %s\n", problem);
-    racktables_drop_Walk(&made->walk);
+    racktables_drop_Walk(&made->counted.walk);
   }
 
   return !problem;
 }
 
-// Returns true if both walks were complete.
+// A timeout delays the walk's readings, but not the poll's beginning, which rates are timed from.
+// Returns true if the delay could be over a tenth of the wait.
+static bool may_skew_rates(const CountedWalk *counted, unsigned seconds) {
+  return 10 * (int64_t)counted->timeouts * TIMEOUT_MS > (int64_t)seconds * 1000;
+}
+
+// Returns true if both walks were complete, and there's no warning about the rates.
 static bool show_traffic(int device, const racktables_Settings *settings, unsigned seconds) {
   const Traffic *traffic = &traffic_by_version[settings->version];
   Poll earlier, later;
   if (!make_poll(device, settings, &traffic->layout, &earlier)) return false;
-  while (seconds > 0) seconds = sleep(seconds);
+  for (unsigned left = seconds; left > 0;) left = sleep(left);
   if (!make_poll(device, settings, &traffic->layout, &later)) {
-    racktables_drop_Walk(&earlier.walk);
+    racktables_drop_Walk(&earlier.counted.walk);
     return false;
   }
 
   racktables_Role bytes = {.kind = racktables_Role_counter, .counter = traffic->ceiling};
   racktables_Role roles[] = {{.kind = racktables_Role_marker}, bytes, bytes};
   racktables_ComparisonOrCompareError compared = racktables_compare_polls(
-    &earlier.walk, &earlier.timing, &later.walk, &later.timing, (racktables_RoleSlice){roles, sizeof roles / sizeof *roles});
-  racktables_drop_Walk(&earlier.walk);
-  racktables_drop_Walk(&later.walk);
+    &earlier.counted.walk, &earlier.timing, &later.counted.walk, &later.timing,
+    (racktables_RoleSlice){roles, sizeof roles / sizeof *roles});
+  racktables_drop_Walk(&earlier.counted.walk);
+  racktables_drop_Walk(&later.counted.walk);
   if (compared.kind == racktables_ComparisonOrCompareError_failed) {
     put(stderr, racktables_CompareError_message(&compared.failed), '\n');
     return false;
@@ -295,6 +314,12 @@ static bool show_traffic(int device, const racktables_Settings *settings, unsign
   print_comparison(&compared.ok);
   bool is_complete = compared.ok.is_complete;
   racktables_drop_Comparison(&compared.ok);
+
+  if (may_skew_rates(&earlier.counted, seconds) || may_skew_rates(&later.counted, seconds)) {
+    fputs("timeouts may have skewed the rates: try a longer wait\n", stderr);
+    return false;
+  }
+
   return is_complete;
 }
 
@@ -354,7 +379,7 @@ int main(int argc, char **argv) {
     .batch_size = BATCH_SIZE,
   };
 
-  bool is_complete = known ? show_table(device, &settings, known) : show_traffic(device, &settings, seconds);
+  bool is_sound = known ? show_table(device, &settings, known) : show_traffic(device, &settings, seconds);
   close(device);
 
   // The flush alone wouldn't report an earlier write that failed.
@@ -363,5 +388,5 @@ int main(int argc, char **argv) {
     return 1;
   }
 
-  return is_complete ? 0 : 1;
+  return is_sound ? 0 : 1;
 }
