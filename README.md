@@ -38,6 +38,8 @@ The name is a marker (below). Version 2c reads the 64-bit byte counters, with a 
 
 Timeouts skew rates, so `traffic` counts each walk's tries that time out, even if a late reply then comes. Tries for the uptime don't count. If ten times either walk's count exceeds SECONDS, it prints the table, says "timeouts may have skewed the rates: try a longer wait", and exits with 1. So one timeout in each walk passes at a wait of 10, and not at 9.
 
+rackpoll's clock can miss time, as when the computer sleeps. If the uptime gained more than the [span](#turn-two-polls-into-rates), plus a tenth of the span, plus 2 seconds, `traffic` says "the device's clock and mine disagree", prints no table, and exits with 1. There's then no warning about timeouts. An uptime that falls is a restart.
+
 ## Walk a table
 dist/c/racktables.h documents every type and call, and [rackpoll.c](hosts/c/rackpoll.c) is a whole program. Each name below begins with `racktables_`.
 
@@ -129,6 +131,7 @@ The *interval* runs from the earlier poll's beginning to the later's beginning, 
 - One walk can't know another's ids, which is why they should share a counter. If two walks use the same id, a late or repeated reply to one can pass for the answer to the other. It can end a column early, so that a "complete" table lacks values.
 - Time lost in only one of two polls, such as in timeouts before asking for less, skews their rates. The interval runs between the polls' beginnings, and not between a counter's two readings. So if polls begin 10 seconds apart, and the later one loses 4 before its first reply, its rates are 40% too high. Time lost in the earlier one makes them too low. The increases are still exact. The library doesn't see timeouts, so your program has to count them, as rackpoll does.
 - A slow reply that doesn't time out can still skew a rate, and `traffic` gives no warning. Slow replies add up, and a walk that has asked for less needs more of them.
+- A gap in rackpoll's clock that fits the margin isn't seen, so 2 missed seconds can triple the rates of `traffic 1`. Nor is a longer gap, if the device restarted in it and its uptime happens to fit.
 - A cleared counter can pass for a gain or a wrap that fits the allowance.
 - An uptime's wrap, at 497 days, looks like a restart.
 - Only a marker's two readings are compared. If it changes and changes back, that isn't seen. Nor is a change in the middle of a walk, between the readings of a row's marker and its counter. Those are further apart once a walk has halved its columns, since it then reads some columns to their end before it starts others.
@@ -171,3 +174,4 @@ The header from `stet release` lists the claims on each call. One from `stet bui
 - That a request's lengths and numbers are in their shortest form.
 - `parse_oid`, printing (which includes working out a rate from an increase), the C interface (with Valgrind, where it's installed) and rackpoll, over UDP with lost, repeated and damaged packets. None of it has met a real device yet.
 - That when `traffic` exits with 0, timeouts haven't skewed a steady rate by more than a tenth. Generated losses are tried on a pretend clock, where a timeout is exactly a second. A real one can run a millisecond or so over.
+- That `traffic` refuses just the uptimes that gain more than the margin, with generated uptimes and gaps.

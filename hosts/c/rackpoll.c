@@ -287,6 +287,13 @@ static bool may_skew_rates(const CountedWalk *counted, unsigned seconds) {
   return 10 * (int64_t)counted->timeouts * TIMEOUT_MS > (int64_t)seconds * 1000;
 }
 
+// Returns true if the uptime gained more than the span, plus a tenth of it, plus 2 seconds. That's
+// time which this clock missed, as it does while the computer sleeps.
+static bool clocks_disagree(const racktables_Timing *earlier, const racktables_Timing *later) {
+  int64_t gain_ms = 10 * ((int64_t)later->uptime - earlier->uptime), span_ms = later->ended_ms - earlier->began_ms;
+  return gain_ms > span_ms + span_ms / 10 + 2000;
+}
+
 // Returns true if both walks were complete, and there's no warning about the rates.
 static bool show_traffic(int device, const racktables_Settings *settings, unsigned seconds) {
   const Traffic *traffic = &traffic_by_version[settings->version];
@@ -307,6 +314,12 @@ static bool show_traffic(int device, const racktables_Settings *settings, unsign
   racktables_drop_Walk(&later.counted.walk);
   if (compared.kind == racktables_ComparisonOrCompareError_failed) {
     put(stderr, racktables_CompareError_message(&compared.failed), '\n');
+    return false;
+  }
+
+  if (clocks_disagree(&earlier.timing, &later.timing)) {
+    fputs("the device's clock and mine disagree\n", stderr);
+    racktables_drop_Comparison(&compared.ok);
     return false;
   }
 
