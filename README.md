@@ -19,7 +19,7 @@ port	name	status	bytes in
 9	-	2	-
 10	"camera"	1	9007199254740993
 ```
-A `-` is a missing cell, and a `?` is one that a failed walk never reached. It also knows the tables `neighbors`, `power` and `checks`.
+A `-` is a missing cell, and a `?` is one that a failed walk never reached. It also knows the tables `neighbors`, `power` and `checks`. In the hardware column of `neighbors`, a string of six bytes is printed as an address, such as `3c:52:28:41:42:43`.
 
 Each walk starts with a batch of 20, and a request gets three tries of a second each. If none is answered, rackpoll asks for less and tries the smaller request once, and so on down. Once one is answered, the next gets three tries again. When there's nothing smaller, or at once on a socket's error, it says "no reply" and gives up.
 

@@ -60,7 +60,7 @@ class Rackpoll(unittest.TestCase):
 
     def test_each_kind_of_key_in_both_versions(self):
         expected = {
-            "neighbors": "port\taddress\thardware\n1\t192.168.0.9\t0x001b21abcdef\n1\t192.168.0.10\t0x001b21000102\n",
+            "neighbors": "port\taddress\thardware\n1\t192.168.0.9\t00:1b:21:ab:cd:ef\n1\t192.168.0.10\t00:1b:21:00:01:02\n",
             "power": "line\tvolts\twatts\n1\t230\t-\n2\t229\t85\n",
             "checks": 'check\toutput\n"fan"\t"1200 rpm"\n"door"\t"closed"\n',
         }

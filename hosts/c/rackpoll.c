@@ -21,28 +21,42 @@ enum { BATCH_SIZE = 20, TRIES = 3, TIMEOUT_MS = 1000, MAX_WAIT_SECONDS = 3600 };
 #define FIELD(name) {.kind = racktables_KeyField_##name}
 #define OID(...) LIST(uint32_t, __VA_ARGS__)
 
+typedef racktables_Text Format(const racktables_Value *value);
+
+// Writes a string of six bytes as a hardware address, even if they look like text.
+static racktables_Text format_hardware(const racktables_Value *value) {
+  racktables_KeyPart address = {.kind = racktables_KeyPart_mac};
+  if (value->kind != racktables_Value_octets || value->octets.size != sizeof address.mac.data) {
+    return racktables_format_value(value);
+  }
+
+  memcpy(address.mac.data, value->octets.data, sizeof address.mac.data);
+  return racktables_format_key_part(&address);
+}
+
 typedef struct {
   const char *name, *heading;
+  Format *format;  // This writes the values in all of its columns.
   racktables_Layout layout;
 } Known;
 
 static const Known known_tables[] = {
-  {"ports", "port\tname\tstatus\tbytes in", {
+  {"ports", "port\tname\tstatus\tbytes in", racktables_format_value, {
     .key = KEY(FIELD(number)),
     .columns = COLUMNS(OID(1, 3, 6, 1, 2, 1, 2, 2, 1, 2),        // ifDescr
                        OID(1, 3, 6, 1, 2, 1, 2, 2, 1, 8),        // ifOperStatus
                        OID(1, 3, 6, 1, 2, 1, 31, 1, 1, 1, 6)),   // ifHCInOctets
   }},
-  {"neighbors", "port\taddress\thardware", {
+  {"neighbors", "port\taddress\thardware", format_hardware, {
     .key = KEY(FIELD(number), FIELD(ipv4)),
     .columns = COLUMNS(OID(1, 3, 6, 1, 2, 1, 4, 22, 1, 2)),      // ipNetToMediaPhysAddress
   }},
-  {"power", "line\tvolts\twatts", {
+  {"power", "line\tvolts\twatts", racktables_format_value, {
     .key = KEY(FIELD(number)),
     .columns = COLUMNS(OID(1, 3, 6, 1, 2, 1, 33, 1, 4, 4, 1, 2),   // upsOutputVoltage
                        OID(1, 3, 6, 1, 2, 1, 33, 1, 4, 4, 1, 4)),  // upsOutputPower
   }},
-  {"checks", "check\toutput", {
+  {"checks", "check\toutput", racktables_format_value, {
     .key = KEY(FIELD(string)),
     .columns = COLUMNS(OID(1, 3, 6, 1, 4, 1, 8072, 1, 3, 2, 3, 1, 1)),  // nsExtendOutput1Line
   }},
@@ -79,16 +93,18 @@ static void print_key(racktables_KeyPartList key) {
   for (size_t k = 0; k < key.size; k++) put(stdout, racktables_format_key_part(&key.data[k]), '\t');
 }
 
-static void print_cell(const racktables_Cell *cell, char after) {
-  if (cell->kind == racktables_Cell_present) put(stdout, racktables_format_value(&cell->present), after);
+static void print_cell(const racktables_Cell *cell, Format *format, char after) {
+  if (cell->kind == racktables_Cell_present) put(stdout, format(&cell->present), after);
   else printf("%c%c", cell->kind == racktables_Cell_missing ? '-' : '?', after);
 }
 
-static void print_table(const racktables_Table *table) {
+static void print_table(const racktables_Table *table, Format *format) {
   for (size_t r = 0; r < table->rows.size; r++) {
     const racktables_Row *row = &table->rows.data[r];
     print_key(row->key);
-    for (size_t c = 0; c < row->cells.size; c++) print_cell(&row->cells.data[c], c + 1 < row->cells.size ? '\t' : '\n');
+    for (size_t c = 0; c < row->cells.size; c++) {
+      print_cell(&row->cells.data[c], format, c + 1 < row->cells.size ? '\t' : '\n');
+    }
   }
 }
 
@@ -99,7 +115,7 @@ static void print_comparison(const racktables_Comparison *comparison) {
     for (size_t c = 0; c < row->cells.size; c++) {
       const racktables_ComparedCell *cell = &row->cells.data[c];
       char after = c + 1 < row->cells.size ? '\t' : '\n';
-      if (cell->kind == racktables_ComparedCell_later) print_cell(&cell->later, after);
+      if (cell->kind == racktables_ComparedCell_later) print_cell(&cell->later, racktables_format_value, after);
       else put(stdout, racktables_format_change(&cell->change, comparison->interval_ms).value, after);
     }
   }
@@ -200,7 +216,7 @@ static bool show_table(int device, const racktables_Settings *settings, const Kn
 
   racktables_Table table = racktables_Walk_table(&counted.walk);
   puts(known->heading);
-  print_table(&table);
+  print_table(&table, known->format);
   bool is_complete = table.is_complete;
   racktables_drop_Table(&table);
   racktables_drop_Walk(&counted.walk);
