@@ -21,12 +21,14 @@ def poll_into(out, agent, table, version="v2c", community="public", program=("tm
     with listen(0, timeout=0.01) as listener:
         command = [*program, "127.0.0.1", str(listener.getsockname()[1]), version, community, *table.split(" ")]
         with subprocess.Popen(command, stdout=out, stderr=subprocess.PIPE, text=True) as process:
-            while process.poll() is None:
+            # The agent also gets whatever rackpoll sent just before it ended.
+            while True:
+                has_ended = process.poll() is not None
                 try:
                     agent.answer_one(listener)
                 except socket.timeout:
-                    pass
-            return process.returncode, process.stderr.read()
+                    if has_ended:
+                        return process.returncode, process.stderr.read()
 
 
 def poll(agent, table, version="v2c", community="public", program=("tmp/rackpoll",)):
