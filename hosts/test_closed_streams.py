@@ -1,9 +1,12 @@
 """Runs the built rackpoll with some of its standard streams closed."""
+import itertools
+import os
 import unittest
+from concurrent.futures import ThreadPoolExecutor
 
 from fake_rack import GET, GET_BULK, NEIGHBOR, Agent, octets, split
 from test_asking_for_less import ports
-from test_rackpoll import HEADING, poll
+from test_rackpoll import HEADING, poll, poll_into
 from test_timeouts import ONE_PORT
 
 UNWRITTEN = "the table couldn't be written\n"
@@ -51,3 +54,26 @@ class ClosedStreams(unittest.TestCase):
     def test_with_errors_closed_the_messages_do_not_go_to_the_device(self):
         self.assertEqual(poll_closed(ONE_PORT, "ports", "2>&-"), (0, HEADING + '1\t"uplink"\t1\t5\n', "", []))
         self.assertEqual(poll_closed(ODD_NEIGHBOR, "neighbors", "2>&-"), (1, "port\taddress\thardware\n", "", []))
+
+    def test_whichever_streams_are_closed_only_their_own_text_is_lost(self):
+        # These give a small table, a large one, a table and a message, rates, and just a message.
+        for values, table in [(ONE_PORT, "ports"), (ports(500), "ports"), (ODD_NEIGHBOR, "neighbors"),
+                              (ONE_PORT, "traffic 1"), ({}, "traffic 1")]:
+            usual = poll(Agent(values), table)
+            ways = list(itertools.product(["", "<&-"], ["", ">&-"], ["", "2>&-"], [None, "L", "0"]))
+            with ThreadPoolExecutor(8) as pool:
+                results = pool.map(lambda way: poll_closed(values, table, " ".join(way[:3]), way[3]), ways)
+
+            for way, result in zip(ways, results):
+                (_, lacks_output, lacks_errors, _), (status, output, errors) = way, usual
+                if lacks_output and output:
+                    status, output, errors = 1, "", errors + UNWRITTEN
+                with self.subTest(table=table, values=len(values), way=way):
+                    self.assertEqual(result, (status, output, "" if lacks_errors else errors, []))
+
+    def test_a_pipe_that_nobody_reads_is_nowhere_to_go(self):
+        reading, writing = os.pipe()
+        os.close(reading)
+        with open(writing, "w") as pipe:
+            for values in ONE_PORT, ports(500):
+                self.assertEqual(poll_into(pipe, Agent(values), "ports"), (1, UNWRITTEN))
