@@ -19,6 +19,7 @@ None.
 13. Asking for less never changes what the table has, and never fails a walk.
 14. A sound device's finished table is the same, whenever and however often the daemon asks for less.
 15. When `traffic` exits with 0, timeouts haven't skewed a steady rate by more than a tenth.
+16. rackpoll sends a device nothing but requests, and exits with 0 only if its whole table was written.
 
 ## Other rules
 - A value of an unknown type, or one that doesn't fit its type, is returned as `unreadable` with its raw bytes, and the walk goes on. So is a no-such-object, no-such-instance or end of view that has content.
@@ -35,6 +36,7 @@ None.
 - A comparison that's wrong in several ways is refused for the first of these: layouts, the number of roles, a ceiling, times. The two walks' versions and communities may differ.
 - Markers are compared by type and value, so the integer 1 differs from the gauge 1.
 - rackpoll exits with 0 only if the table is complete and all of it was written, and for `traffic` that takes both walks. It refuses a port number outside 1 to 65535.
+- A table with nowhere to go gives "the table couldn't be written" and exit 1, whether standard output is closed or is a pipe whose reader has gone, as `head` may. With only standard error or input closed, the table and the exit are as usual.
 - rackpoll counts "too big" as an answer, so the request after it gets three tries. A stray or damaged packet isn't one.
 - `traffic` takes its seconds as plain digits, and a port's name from ifDescr, as `ports` does. It goes on after a walk that fails, but stops at once if it can't read an uptime. An uptime has to be the time ticks of sysUpTime.0.
 - The warning about timeouts comes with any table of rates that earns it, even after a walk that failed, and never without a table. A try that gets only stray or damaged packets has timed out.

@@ -175,3 +175,4 @@ The header from `stet release` lists the claims on each call. One from `stet bui
 - `parse_oid`, printing (which includes working out a rate from an increase), the C interface (with Valgrind, where it's installed) and rackpoll, over UDP with lost, repeated and damaged packets. None of it has met a real device yet.
 - That when `traffic` exits with 0, timeouts haven't skewed a steady rate by more than a tenth. Generated losses are tried on a pretend clock, where a timeout is exactly a second. A real one can run a millisecond or so over.
 - That `traffic` refuses just the uptimes that gain more than the margin, with generated uptimes and gaps.
+- That rackpoll sends a device only requests, and reports a table that it couldn't write, whichever standard streams are closed.

@@ -2,8 +2,10 @@
 // between its columns. This program keeps the socket and the timer, and the library does the rest.
 #define _POSIX_C_SOURCE 200809L
 #include <errno.h>
+#include <fcntl.h>
 #include <netdb.h>
 #include <poll.h>
+#include <signal.h>
 #include <stdio.h>
 #include <stdlib.h>
 #include <string.h>
@@ -386,7 +388,23 @@ static int connect_to(const char *host, const char *port) {
   return device;
 }
 
+// A socket would take a closed stream's number, and get whatever is printed there. So this holds
+// each such number with a file that can't be written. Returns false if it can't.
+static bool hold_closed_streams(void) {
+  for (int stream = STDIN_FILENO; stream <= STDERR_FILENO; stream++) {
+    if (fcntl(stream, F_GETFD) < 0 && open("/dev/null", O_RDONLY) != stream) return false;
+  }
+
+  return true;
+}
+
 int main(int argc, char **argv) {
+  signal(SIGPIPE, SIG_IGN);  // A pipe with no reader is then a failed write, like any other.
+  if (!hold_closed_streams()) {
+    perror("/dev/null");
+    return 1;
+  }
+
   const Known *known = NULL;
   for (size_t i = 0; argc == 6 && i < sizeof known_tables / sizeof *known_tables; i++) {
     if (strcmp(argv[5], known_tables[i].name) == 0) known = &known_tables[i];
