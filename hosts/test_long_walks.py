@@ -1,9 +1,13 @@
 """Runs the built rackpoll against pretend devices whose tables are very long, or never end."""
+import random
 import unittest
 
-from fake_rack import NEIGHBOR, Agent, octets
+from fake_rack import CHECK, NEIGHBOR, UPTIME, Agent, number, octets, read_identifier, split
+from fake_time import SILENCE, Timed, pause, poll_timed
+from test_asking_for_less import NO_REPLY
 from test_hardware import HEADING
 from test_rackpoll import poll
+from test_traffic import DAY, is_get, reply_to
 
 TOO_LONG = "the walk is too long\n"
 
@@ -24,6 +28,41 @@ def printed(count):
     return HEADING + "".join(f'1\t10.0.{row // 256}.{row % 256}\t""\n' for row in range(count))
 
 
+class Endless(Timed):
+    """Gives each column a new row for every request, and counts each walk's answers. Now and then it
+    loses a try, or sends a stray or a repeated packet, and over v2c it says "too big" a few times.
+
+    From the answer numbered `last` on, it gives an error. By default that's past the limit, so that a
+    rackpoll that doesn't stop fails a test, and doesn't hang it."""
+
+    def __init__(self, seed, version, value=number(1, 0x41), last=10_100):
+        self.draw, self.version = random.Random(seed), b"\0" if version == "v1" else b"\1"
+        self.value, self.last = value, last
+        self.too_big = self.draw.sample(range(1, 1000), 0 if version == "v1" else 3)
+        self.answers, self.columns, self.has_lost = [0], None, False
+
+    def replies_at(self, ms, request):
+        if is_get(request):
+            self.answers.append(0)
+            return [reply_to(request, [(UPTIME, number(DAY + ms // 10, 0x43))], version=self.version)]
+
+        self.has_lost = not self.has_lost and self.draw.random() < 0.01
+        if self.has_lost:
+            return [SILENCE]
+
+        self.answers[-1] += 1
+        count = self.answers[-1]
+        status = 5 if count >= self.last else int(count in self.too_big)
+        asked = split(split(split(split(request)[0][1])[2][1])[3][1])
+        self.columns = self.columns or [read_identifier(split(binding)[0][1]) for _, binding in asked]
+        before = {NEIGHBOR: (1, 10, 0), CHECK: (2,)}.get(self.columns[0])
+        index = (*before, *divmod(count, 256)) if before else (count,)
+
+        reply = reply_to(request, [((*column, *index), self.value) for column in self.columns], status, self.version)
+        stray = reply_to(request, [], community=b"other")
+        return self.draw.choices([[reply], [stray, reply], [reply, reply]], weights=[98, 1, 1])[0]
+
+
 class LongWalks(unittest.TestCase):
     def test_a_walk_that_ends_on_its_last_reply_is_complete(self):
         device = neighbors(9_999)
@@ -37,3 +76,36 @@ class LongWalks(unittest.TestCase):
         status, output, errors = poll(device, "neighbors", "v1")
         self.assertEqual((status, errors, device.requests), (1, TOO_LONG, 10_000))
         self.assertTrue(output == printed(10_000))
+
+    def test_every_endless_table_stops_after_10_000_answers(self):
+        no_such_instance = b"\x81\0"
+        for seed, (table, version, value, row_count) in enumerate([
+            ("ports", "v2c", octets(b"x"), 9_997), ("power", "v1", number(230), 10_000),
+            ("checks", "v2c", octets(b"ok"), 9_997), ("neighbors", "v2c", no_such_instance, 0),
+        ]):
+            with self.subTest(table=table):
+                device = Endless(seed, version, value)
+                status, output, errors = poll_timed(device, table, version)
+                self.assertEqual((status, errors, device.answers), (1, TOO_LONG, [10_000]))
+                self.assertEqual(output.count("\n"), 1 + row_count)
+
+    def test_each_walk_of_traffic_has_its_own_count(self):
+        device = Endless(0, "v2c", number(1, 0x46))
+        status, output, errors = poll_timed(device, "traffic 3600")
+        self.assertEqual((status, errors, device.answers), (1, 2 * TOO_LONG, [10_000, 10_000, 0]))
+        self.assertEqual(output.count("\t0.000\t0.000\n"), 9_997)
+
+    def test_a_walk_that_fails_on_its_last_reply_is_not_too_long(self):
+        device = Endless(0, "v1", last=10_000)
+        status, _, errors = poll_timed(device, "neighbors", "v1")
+        self.assertEqual((status, errors.count("\n"), TOO_LONG in errors, device.answers), (1, 1, False, [10_000]))
+
+    def test_endless_stray_packets_do_not_keep_it_waiting(self):
+        class Babbling(Timed):
+            def replies_at(self, ms, request):
+                self.asked_at = ms
+                return [pause(300), reply_to(request, [], community=b"other")] * 4
+
+        device = Babbling()
+        self.assertEqual(poll_timed(device, "neighbors", "v1"), (1, HEADING, NO_REPLY))
+        self.assertEqual(device.asked_at, 2000)
