@@ -20,6 +20,7 @@ None.
 14. A sound device's finished table is the same, whenever and however often the daemon asks for less.
 15. When `traffic` exits with 0, timeouts haven't skewed a steady rate by more than a tenth.
 16. rackpoll sends a device nothing but requests, and exits with 0 only if its whole table was written.
+17. No device can keep rackpoll running forever.
 
 ## Other rules
 - A value of an unknown type, or one that doesn't fit its type, is returned as `unreadable` with its raw bytes, and the walk goes on. So is a no-such-object, no-such-instance or end of view that has content.

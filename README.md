@@ -23,6 +23,8 @@ A `-` is a missing cell, and a `?` is one that a failed walk never reached. It a
 
 Each walk starts with a batch of 20, and a request gets three tries of a second each. If none is answered, rackpoll asks for less and tries the smaller request once, and so on down. Once one is answered, the next gets three tries again. When there's nothing smaller, or at once on a socket's error, it says "no reply" and gives up.
 
+If a walk isn't over once it has accepted 10,000 replies, counting "too big", rackpoll sends it no further request, and says "the walk is too long". As after any walk that fails, the rows so far are printed and the exit is 1. Each walk has its own count.
+
 `traffic SECONDS` polls twice, waiting 1 to 3600 seconds between, and prints each port's rates. The pretend rack's counters stand still.
 
 ```sh
@@ -126,7 +128,8 @@ The *interval* runs from the earlier poll's beginning to the later's beginning, 
 ## Limits
 - Only v1 and v2c are spoken. Version 1 can't carry 64-bit counters, so devices skip them, and those cells are missing even in a complete table.
 - A short counter is unsigned, so `41 01 ff` is 255, even from a device that meant 4294967295.
-- A walk has no limit on rows, and remembers every id that it has sent. Your own deadline has to end an endless one.
+- A walk has no limit on rows, and remembers every id that it has sent. Your program has to end an endless one, by a deadline or, as rackpoll does, by counting replies.
+- rackpoll's limit is on replies, and not on time or memory. An endless `ports` takes about 190 MB with full batches of small values, but a device that fills every datagram can make that gigabytes. One that only answers each third try can stretch a walk to 8 hours.
 - A tag of several bytes, or a number over 32 bits in the identifier that names a value, makes the whole packet damaged, even past a column's end. The walk goes on waiting.
 - One walk can't know another's ids, which is why they should share a counter. If two walks use the same id, a late or repeated reply to one can pass for the answer to the other. It can end a column early, so that a "complete" table lacks values.
 - Time lost in only one of two polls, such as in timeouts before asking for less, skews their rates. The interval runs between the polls' beginnings, and not between a counter's two readings. So if polls begin 10 seconds apart, and the later one loses 4 before its first reply, its rates are 40% too high. Time lost in the earlier one makes them too low. The increases are still exact. The library doesn't see timeouts, so your program has to count them, as rackpoll does.
@@ -176,3 +179,4 @@ The header from `stet release` lists the claims on each call. One from `stet bui
 - That when `traffic` exits with 0, timeouts haven't skewed a steady rate by more than a tenth. Generated losses are tried on a pretend clock, where a timeout is exactly a second. A real one can run a millisecond or so over.
 - That `traffic` refuses just the uptimes that gain more than the margin, with generated uptimes and gaps.
 - That rackpoll sends a device only requests, and reports a table that it couldn't write, whichever standard streams are closed.
+- That no device keeps rackpoll running forever, with endless rows, gaps and stray packets.

@@ -14,7 +14,7 @@
 #include <unistd.h>
 #include "racktables.h"
 
-enum { BATCH_SIZE = 20, TRIES = 3, TIMEOUT_MS = 1000, MAX_WAIT_SECONDS = 3600 };
+enum { BATCH_SIZE = 20, TRIES = 3, TIMEOUT_MS = 1000, MAX_WAIT_SECONDS = 3600, MAX_REPLIES = 10000 };
 
 // These make lists that the library reads in place, so their capacity is 0.
 #define LIST(type, ...) {(type[]){__VA_ARGS__}, sizeof((type[]){__VA_ARGS__}) / sizeof(type), 0}
@@ -175,15 +175,23 @@ static bool walk_accepts(void *walk, racktables_Bytes packet) {
 // A walk, and a count of what has happened to its requests.
 typedef struct {
   racktables_Walk walk;
-  int timeouts;
+  int replies, timeouts;
 } CountedWalk;
 
 // Sends one of a walk's requests, and asks for less if it isn't answered. Returns how many tries
 // the next request gets, or else says why there can't be one and returns 0.
 static int try_request(int device, racktables_U8List request, int tries, CountedWalk *counted) {
+  if (counted->replies >= MAX_REPLIES) {
+    fputs("the walk is too long\n", stderr);
+    return 0;
+  }
+
   Exchange sent = exchange(device, request, tries, walk_accepts, &counted->walk);
   counted->timeouts += sent.timeouts;
-  if (sent.outcome == ANSWERED) return TRIES;
+  if (sent.outcome == ANSWERED) {
+    counted->replies++;
+    return TRIES;
+  }
 
   int problem = errno;  // A call to the library may change it.
   if (sent.outcome == TIMED_OUT && racktables_Walk_ask_for_less(&counted->walk)) return 1;
@@ -191,7 +199,8 @@ static int try_request(int device, racktables_U8List request, int tries, Counted
   return 0;
 }
 
-// Walks as far as the device allows. Returns false, and makes no walk, if it can't be started.
+// Walks as far as the device and MAX_REPLIES allow. Returns false, and makes no walk, if it can't
+// be started.
 static bool run(int device, const racktables_Settings *settings, const racktables_Layout *layout, CountedWalk *counted) {
   racktables_WalkOrSetupError made = racktables_Walk_new(settings, layout);
   if (made.kind == racktables_WalkOrSetupError_failed) {
