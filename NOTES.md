@@ -1,7 +1,7 @@
 # Notes
 
 ## Open questions
-None.
+- Should the warning about timeouts be stricter, so that rule 15 holds with room to spare? It follows the owner's count, which has none at its edge. A real timeout runs about a millisecond over its second, so three in the later walk of `traffic 30` make a rate 10.01% too high, with exit 0. And three in a row make a walk ask for less, which on a slow device adds time that isn't counted. Both are taken to be within README.md's limit on slow replies.
 
 ## Rules that must always hold
 1. Values share a row only when their complete keys match, even if columns have gaps.
