@@ -7,50 +7,8 @@ import bisect
 import socket
 import sys
 
-GET, GET_BULK = 0xA0, 0xA5
-
-
-def element(tag, content):
-    size = len(content)
-    return bytes([tag, size] if size < 128 else [tag, 0x82, size >> 8, size & 255]) + content
-
-
-def number(value, tag=0x02):
-    return element(tag, value.to_bytes(value.bit_length() // 8 + 1, "big", signed=True))
-
-
-def octets(content):
-    return element(0x04, content)
-
-
-def identifier(name):
-    content = b""
-    for arc in (40 * name[0] + name[1], *name[2:]):
-        shifts = range((max(arc.bit_length(), 1) - 1) // 7 * 7, -1, -7)
-        content += bytes(arc >> shift & 127 | (128 if shift else 0) for shift in shifts)
-    return element(0x06, content)
-
-
-def split(data):
-    """Returns the tag and the content of each element in `data`."""
-    elements = []
-    while data:
-        start = 2 + (data[1] & 127 if data[1] > 127 else 0)
-        end = start + (int.from_bytes(data[2:start], "big") if data[1] > 127 else data[1])
-        elements.append((data[0], data[start:end]))
-        data = data[end:]
-    return elements
-
-
-def read_identifier(content):
-    arcs, arc = [], 0
-    for byte in content:
-        arc = arc << 7 | byte & 127
-        if byte < 128:
-            arcs.append(arc)
-            arc = 0
-    return (*divmod(arcs[0], 40), *arcs[1:])
-
+from packets import (END_OF_VIEW, GET, GET_BULK, NO_SUCH_NAME, NO_SUCH_OBJECT, NULL, TOO_BIG, V1, Request, binding,
+                     number, octets)
 
 MIB_2 = (1, 3, 6, 1, 2, 1)
 NAME, STATUS, BYTES_IN = (*MIB_2, 2, 2, 1, 2), (*MIB_2, 2, 2, 1, 8), (*MIB_2, 31, 1, 1, 1, 6)
@@ -82,6 +40,10 @@ RACK = {
 }
 
 
+def no_such_name(request, position):
+    return request.reply([binding(name, NULL) for name in request.names], NO_SUCH_NAME, index=position + 1)
+
+
 class Agent:
     max_binding_bytes = 1400
 
@@ -94,37 +56,35 @@ class Agent:
             if not (is_v1 and self.values[self.names[at]][0] == 0x46):  # v1 has no Counter64.
                 return self.names[at]
 
-    def replies(self, request):
-        """Returns the datagrams to send back for a get, a get-next or a get-bulk."""
-        (_, version), (_, community), (kind, body) = split(split(request)[0][1])
-        (_, request_id), _, (_, repetitions), (_, asked) = split(body)
-        if community != b"public":
+    def replies(self, packet):
+        """Returns the datagrams to send back."""
+        request = Request(packet)
+        if request.community != b"public":
             return []
+        return [self.get(request) if request.kind == GET else self.get_following(request)]
 
-        def reply(bindings, status=0, index=0):
-            body = element(0x02, request_id) + number(status) + number(index) + element(0x30, bindings)
-            return [element(0x30, element(0x02, version) + octets(community) + element(0xA2, body))]
+    def get(self, request):
+        absent = [at for at, name in enumerate(request.names) if name not in self.values]
+        if absent and request.version == V1:
+            return no_such_name(request, absent[0])
+        return request.reply(binding(name, self.values.get(name, NO_SUCH_OBJECT)) for name in request.names)
 
-        is_v1 = version == b"\0"
-        names = [read_identifier(split(binding)[0][1]) for _, binding in split(asked)]
-        if kind == GET:
-            absent = [at for at, name in enumerate(names) if name not in self.values]
-            if absent and is_v1:
-                return reply(asked, status=2, index=absent[0] + 1)
-            return reply(b"".join(element(0x30, identifier(name) + self.values.get(name, b"\x80\0")) for name in names))
-
-        bindings = b""
-        for _ in range(int.from_bytes(repetitions, "big") if kind == GET_BULK else 1):
+    def get_following(self, request):
+        """Answers a get-next or a get-bulk."""
+        is_v1, names = request.version == V1, list(request.names)
+        bindings, size = [], 0
+        for _ in range(request.batch):
             for at, name in enumerate(names):
                 found = self.after(name, is_v1)
                 if not found and is_v1:
-                    return reply(asked, status=2, index=at + 1)
+                    return no_such_name(request, at)
                 names[at] = found or name
-                binding = element(0x30, identifier(names[at]) + (self.values[found] if found else b"\x82\0"))
-                if len(bindings + binding) > self.max_binding_bytes:
-                    return reply(bindings) if kind == GET_BULK else reply(b"", status=1)
-                bindings += binding
-        return reply(bindings)
+                given = binding(names[at], self.values[found] if found else END_OF_VIEW)
+                size += len(given)
+                if size > self.max_binding_bytes:
+                    return request.reply(bindings) if request.kind == GET_BULK else request.reply([], TOO_BIG)
+                bindings.append(given)
+        return request.reply(bindings)
 
     def answer_one(self, listener):
         request, sender = listener.recvfrom(65536)

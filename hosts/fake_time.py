@@ -2,7 +2,8 @@
 or the device says so."""
 import sys
 
-from fake_rack import BYTES_IN, BYTES_IN_32, BYTES_OUT, BYTES_OUT_32, NAME, UPTIME, Agent, number, octets
+from fake_rack import BYTES_IN, BYTES_IN_32, BYTES_OUT, BYTES_OUT_32, NAME, UPTIME, Agent
+from packets import number, octets
 from test_rackpoll import poll
 
 RATE = 1_000_000
@@ -17,7 +18,7 @@ SILENCE = pause(0xFFFF)
 
 
 class Timed:
-    """A device with `replies_at(ms, request)`. Each answer has to have the awaited reply, or use up the try."""
+    """A device with `replies_at(ms, packet)`. Each answer has to have the awaited reply, or use up the try."""
 
     answer_one = Agent.answer_one
 

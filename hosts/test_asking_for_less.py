@@ -4,9 +4,10 @@ import os
 import time
 import unittest
 
-from fake_rack import BYTES_IN, GET, GET_BULK, NAME, STATUS, Agent, listen, number, octets, read_identifier, split
+from fake_rack import BYTES_IN, NAME, STATUS, Agent, listen
+from packets import GET, TOO_BIG, Request, number, octets
 from test_rackpoll import HEADING, poll, run_on_port
-from test_traffic import STILL, SWITCH, WARNING, reply_to
+from test_traffic import STILL, SWITCH, WARNING
 
 NO_REPLY = f"no reply: {os.strerror(errno.ETIMEDOUT)}\n"
 
@@ -34,12 +35,11 @@ class Watched(Agent):
         super().__init__(values)
         self.ignores, self.batches, self.asked = ignores, [], []
 
-    def replies(self, request):
-        kind, body = split(split(request)[0][1])[2]
-        _, _, (_, repetitions), (_, asked) = split(body)
-        self.batches.append({GET: "get", GET_BULK: int.from_bytes(repetitions, "big")}.get(kind, 1))
-        self.asked.append([read_identifier(split(binding)[0][1]) for _, binding in split(asked)])
-        return [] if self.ignores(self.batches) else super().replies(request)
+    def replies(self, packet):
+        request = Request(packet)
+        self.batches.append("get" if request.kind == GET else request.batch)
+        self.asked.append(request.names)
+        return [] if self.ignores(self.batches) else super().replies(packet)
 
 
 class AskingForLess(unittest.TestCase):
@@ -52,8 +52,8 @@ class AskingForLess(unittest.TestCase):
         class Narrow(Watched):
             max_binding_bytes = 60_000
 
-            def replies(self, request):
-                return [reply for reply in super().replies(request) if len(reply) <= 1472]
+            def replies(self, packet):
+                return [reply for reply in super().replies(packet) if len(reply) <= 1472]
 
         device = Narrow(ports(52))
         self.assertEqual(poll(device, "ports"), (0, printed(52), ""))
@@ -66,9 +66,9 @@ class AskingForLess(unittest.TestCase):
 
     def test_after_an_answer_even_too_big_the_next_request_gets_three_tries(self):
         class Fussy(Watched):
-            def replies(self, request):
-                replies = super().replies(request)
-                return [reply_to(request, [], status=1)] if self.batches[-1] == 10 else replies
+            def replies(self, packet):
+                replies = super().replies(packet)
+                return [Request(packet).reply([], TOO_BIG)] if self.batches[-1] == 10 else replies
 
         device = Fussy(ports(3), lambda batches: batches[-1] > 2)
         self.assertEqual(poll(device, "ports"), (0, printed(3), ""))

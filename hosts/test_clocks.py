@@ -2,12 +2,13 @@
 import random
 import unittest
 
-from fake_rack import BYTES_IN, UPTIME, Agent, number
+from fake_rack import BYTES_IN, UPTIME, Agent
 from fake_time import RATE, Timed, pause, poll_timed, rates_in, steady_switch
+from packets import is_get, number
 from test_asking_for_less import Watched
 from test_rackpoll import poll
 from test_timeouts import ONE_PORT, USUAL
-from test_traffic import DAY, Changing, is_get
+from test_traffic import DAY, Changing
 
 DISAGREE = (1, "", "the device's clock and mine disagree\n")
 HOUR = 60 * 60 * 100
@@ -28,10 +29,10 @@ class Jumping(Timed):
     def __init__(self, uptimes, missed_ms=0, delays=(0, 0, 0, 0)):
         self.uptimes, self.missed_ms, self.delays, self.polls = uptimes, missed_ms, iter(delays), 0
 
-    def replies_at(self, ms, request):
+    def replies_at(self, ms, packet):
         agent = steady_switch(1, ms + self.polls * self.missed_ms, self.uptimes[self.polls])
-        self.polls += is_get(request)
-        return [pause(next(self.delays)), *agent.replies(request)]
+        self.polls += is_get(packet)
+        return [pause(next(self.delays)), *agent.replies(packet)]
 
 
 class Clocks(unittest.TestCase):

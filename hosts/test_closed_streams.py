@@ -4,23 +4,14 @@ import os
 import unittest
 from concurrent.futures import ThreadPoolExecutor
 
-from fake_rack import GET, GET_BULK, NEIGHBOR, Agent, octets, split
+from fake_rack import NEIGHBOR, Agent
+from packets import is_request, octets
 from test_asking_for_less import ports
 from test_rackpoll import HEADING, poll, poll_into
 from test_timeouts import ONE_PORT
 
 UNWRITTEN = "the table couldn't be written\n"
 ODD_NEIGHBOR = {(*NEIGHBOR, 1, 4, 10, 0, 0, 1): octets(bytes(6))}
-GET_NEXT = 0xA1
-
-
-def is_request(packet):
-    try:
-        [(tag, message)] = split(packet)
-        _, (_, community), (kind, _) = split(message)
-    except (IndexError, ValueError):
-        return False
-    return (tag, community) == (0x30, b"public") and kind in (GET, GET_NEXT, GET_BULK)
 
 
 class Strict(Agent):
@@ -30,10 +21,10 @@ class Strict(Agent):
         super().__init__(values)
         self.others = []
 
-    def replies(self, request):
-        if is_request(request):
-            return super().replies(request)
-        self.others.append(request)
+    def replies(self, packet):
+        if is_request(packet):
+            return super().replies(packet)
+        self.others.append(packet)
         return []
 
 

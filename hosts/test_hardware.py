@@ -2,7 +2,8 @@
 import random
 import unittest
 
-from fake_rack import BYTES_IN, CHECK, NAME, NEIGHBOR, OUTPUT, RACK, STATUS, UPTIME, Agent, element, octets
+from fake_rack import BYTES_IN, CHECK, NAME, NEIGHBOR, OUTPUT, RACK, STATUS, UPTIME, Agent
+from packets import element, octets
 from test_rackpoll import poll
 
 HEADING = "port\taddress\thardware\n"

@@ -2,12 +2,13 @@
 import random
 import unittest
 
-from fake_rack import CHECK, NEIGHBOR, UPTIME, Agent, number, octets, read_identifier, split
+from fake_rack import CHECK, NEIGHBOR, UPTIME, Agent
 from fake_time import SILENCE, Timed, pause, poll_timed
+from packets import GENERAL_ERROR, GET, NO_SUCH_INSTANCE, TOO_BIG, V1, V2C, Request, binding, number, octets
 from test_asking_for_less import NO_REPLY
 from test_hardware import HEADING
 from test_rackpoll import poll
-from test_traffic import DAY, is_get, reply_to
+from test_traffic import DAY
 
 TOO_LONG = "the walk is too long\n"
 
@@ -15,9 +16,9 @@ TOO_LONG = "the walk is too long\n"
 class Counting(Agent):
     requests = 0
 
-    def replies(self, request):
+    def replies(self, packet):
         self.requests += 1
-        return super().replies(request)
+        return super().replies(packet)
 
 
 def neighbors(count):
@@ -36,15 +37,16 @@ class Endless(Timed):
     rackpoll that doesn't stop fails a test, and doesn't hang it."""
 
     def __init__(self, seed, version, value=number(1, 0x41), last=10_100):
-        self.draw, self.version = random.Random(seed), b"\0" if version == "v1" else b"\1"
+        self.draw, self.version = random.Random(seed), V1 if version == "v1" else V2C
         self.value, self.last = value, last
         self.too_big = self.draw.sample(range(1, 1000), 0 if version == "v1" else 3)
         self.answers, self.columns, self.has_lost = [0], None, False
 
-    def replies_at(self, ms, request):
-        if is_get(request):
+    def replies_at(self, ms, packet):
+        request = Request(packet)
+        if request.kind == GET:
             self.answers.append(0)
-            return [reply_to(request, [(UPTIME, number(DAY + ms // 10, 0x43))], version=self.version)]
+            return [request.reply([binding(UPTIME, number(DAY + ms // 10, 0x43))], version=self.version)]
 
         self.has_lost = not self.has_lost and self.draw.random() < 0.01
         if self.has_lost:
@@ -52,14 +54,14 @@ class Endless(Timed):
 
         self.answers[-1] += 1
         count = self.answers[-1]
-        status = 5 if count >= self.last else int(count in self.too_big)
-        asked = split(split(split(split(request)[0][1])[2][1])[3][1])
-        self.columns = self.columns or [read_identifier(split(binding)[0][1]) for _, binding in asked]
+        status = GENERAL_ERROR if count >= self.last else TOO_BIG if count in self.too_big else 0
+        self.columns = self.columns or request.names
         before = {NEIGHBOR: (1, 10, 0), CHECK: (2,)}.get(self.columns[0])
         index = (*before, *divmod(count, 256)) if before else (count,)
 
-        reply = reply_to(request, [((*column, *index), self.value) for column in self.columns], status, self.version)
-        stray = reply_to(request, [], community=b"other")
+        bindings = [binding((*column, *index), self.value) for column in self.columns]
+        reply = request.reply(bindings, status, version=self.version)
+        stray = request.reply([], community=b"other")
         return self.draw.choices([[reply], [stray, reply], [reply, reply]], weights=[98, 1, 1])[0]
 
 
@@ -78,10 +80,9 @@ class LongWalks(unittest.TestCase):
         self.assertTrue(output == printed(10_000))
 
     def test_every_endless_table_stops_after_10_000_answers(self):
-        no_such_instance = b"\x81\0"
         for seed, (table, version, value, row_count) in enumerate([
             ("ports", "v2c", octets(b"x"), 9_997), ("power", "v1", number(230), 10_000),
-            ("checks", "v2c", octets(b"ok"), 9_997), ("neighbors", "v2c", no_such_instance, 0),
+            ("checks", "v2c", octets(b"ok"), 9_997), ("neighbors", "v2c", NO_SUCH_INSTANCE, 0),
         ]):
             with self.subTest(table=table):
                 device = Endless(seed, version, value)
@@ -102,9 +103,9 @@ class LongWalks(unittest.TestCase):
 
     def test_endless_stray_packets_do_not_keep_it_waiting(self):
         class Babbling(Timed):
-            def replies_at(self, ms, request):
+            def replies_at(self, ms, packet):
                 self.asked_at = ms
-                return [pause(300), reply_to(request, [], community=b"other")] * 4
+                return [pause(300), Request(packet).reply([], community=b"other")] * 4
 
         device = Babbling()
         self.assertEqual(poll_timed(device, "neighbors", "v1"), (1, HEADING, NO_REPLY))

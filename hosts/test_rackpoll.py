@@ -5,7 +5,8 @@ import subprocess
 import tempfile
 import unittest
 
-from fake_rack import BYTES_IN, NAME, RACK, STATUS, Agent, listen, number, octets
+from fake_rack import BYTES_IN, NAME, RACK, STATUS, Agent, listen
+from packets import number, octets
 
 HEADING = "port\tname\tstatus\tbytes in\n"
 PORTS = HEADING + (
@@ -74,19 +75,19 @@ class Rackpoll(unittest.TestCase):
         class Flaky(Agent):
             sent = None
 
-            def replies(self, request):
+            def replies(self, packet):
                 if self.sent is None:
                     self.sent = []
                 else:
-                    self.sent += super().replies(request)
+                    self.sent += super().replies(packet)
                 return self.sent
 
         self.assertEqual(poll(Flaky(RACK), "power", "v1"), (0, "line\tvolts\twatts\n1\t230\t-\n2\t229\t85\n", ""))
 
     def test_a_damaged_packet_is_reported_and_passed_over(self):
         class Noisy(Agent):
-            def replies(self, request):
-                [reply] = super().replies(request)
+            def replies(self, packet):
+                [reply] = super().replies(packet)
                 return [reply[:-1], reply]
 
         self.assertEqual(poll(Noisy(RACK), "ports"), (0, PORTS, "the packet isn't one complete SNMP message\n"))

@@ -1,13 +1,14 @@
 """Checks that the built rackpoll warns when timeouts may have skewed its rates."""
 import random
+import test_rackpoll
 import unittest
 
-import test_rackpoll
-from fake_rack import BYTES_IN, BYTES_OUT, NAME, STATUS, UPTIME, number, octets
+from fake_rack import BYTES_IN, BYTES_OUT, NAME, STATUS, UPTIME
 from fake_time import RATE, SILENCE, Timed, pause, poll_timed, rates_in, steady_switch
+from packets import Request, is_get, number, octets
 from test_asking_for_less import NO_REPLY, Watched
 from test_rackpoll import poll
-from test_traffic import DAY, HEADING, WARNING, is_get, reply_to
+from test_traffic import DAY, HEADING, WARNING
 
 USUAL = HEADING + '1\t"uplink"\t0.000\t0.000\n'
 
@@ -33,11 +34,11 @@ class Lossy(Timed):
         self.port_count, self.fates = port_count, [iter(stage) for stage in fates]
         self.stage, self.timeouts, self.held = 0, [0, 0, 0, 0], []
 
-    def replies_at(self, ms, request):
-        if is_get(request) != (self.stage % 2 == 1):
+    def replies_at(self, ms, packet):
+        if is_get(packet) != (self.stage % 2 == 1):
             self.stage += 1
 
-        replies = steady_switch(self.port_count, ms, DAY + ms // 10).replies(request)
+        replies = steady_switch(self.port_count, ms, DAY + ms // 10).replies(packet)
         fate = next(self.fates[self.stage], "answered")
         if fate == "answered":
             replies, self.held = self.held + replies, []
@@ -46,7 +47,7 @@ class Lossy(Timed):
         self.timeouts[self.stage] += 1
         if fate == "late":
             self.held += replies
-        return [pause(1000), reply_to(request, [], community=b"other")] if fate == "stray" else [SILENCE]
+        return [pause(1000), Request(packet).reply([], community=b"other")] if fate == "stray" else [SILENCE]
 
 
 def draw_fates(draw, longest_run):

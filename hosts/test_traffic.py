@@ -3,8 +3,8 @@ import os
 import time
 import unittest
 
-from fake_rack import (BYTES_IN, BYTES_IN_32, BYTES_OUT, BYTES_OUT_32, GET, NAME, UPTIME, Agent, element, identifier,
-                       number, octets, split)
+from fake_rack import BYTES_IN, BYTES_IN_32, BYTES_OUT, BYTES_OUT_32, NAME, UPTIME, Agent
+from packets import GENERAL_ERROR, V1, Request, binding, is_get, number, octets
 from test_rackpoll import poll, poll_into
 
 DAY = 24 * 60 * 60 * 100
@@ -22,17 +22,6 @@ SWITCH = {
 }
 
 
-def is_get(request):
-    return split(split(request)[0][1])[2][0] == GET
-
-
-def reply_to(request, bindings, status=0, version=b"\1", community=b"public"):
-    request_id = split(split(split(request)[0][1])[2][1])[0][1]
-    pairs = b"".join(element(0x30, identifier(name) + value) for name, value in bindings)
-    body = element(0x02, request_id) + number(status) + number(0) + element(0x30, pairs)
-    return element(0x30, element(0x02, version) + octets(community) + element(0xA2, body))
-
-
 class Changing:
     """A device that's one agent until its uptime has been asked for, and another from then on."""
 
@@ -41,9 +30,9 @@ class Changing:
     def __init__(self, earlier, later):
         self.agent, self.later = earlier, later
 
-    def replies(self, request):
-        replies = self.agent.replies(request)
-        if is_get(request):
+    def replies(self, packet):
+        replies = self.agent.replies(packet)
+        if is_get(packet):
             self.agent = self.later
         return replies
 
@@ -103,19 +92,20 @@ class Traffic(unittest.TestCase):
         self.assertEqual(poll(Changing(Agent(SWITCH), Agent(without)), "traffic 1"), (1, "", NO_UPTIME))
 
         class Silent(Agent):
-            def replies(self, request):
-                return [] if is_get(request) else super().replies(request)
+            def replies(self, packet):
+                return [] if is_get(packet) else super().replies(packet)
 
         status, output, errors = poll(Silent(SWITCH), "traffic 1")
         self.assertEqual((status, output, errors.split(":")[0]), (1, "", "the uptime couldn't be read"))
 
     def test_nothing_else_is_taken_for_an_uptime(self):
-        ticks = (UPTIME, SWITCH[UPTIME])
-        for bindings, status in [([], 0), ([ticks, ticks], 0), ([ticks], 5), ([(UPTIME, number(DAY, 0x42))], 0),
-                                 ([(UPTIME[:-1], ticks[1])], 0), ([((*UPTIME[:-1], 1), ticks[1])], 0)]:
+        ticks = SWITCH[UPTIME]
+        good = binding(UPTIME, ticks)
+        for bindings, status in [([], 0), ([good, good], 0), ([good], GENERAL_ERROR), ([binding(UPTIME, number(DAY, 0x42))], 0),
+                                 ([binding(UPTIME[:-1], ticks)], 0), ([binding((*UPTIME[:-1], 1), ticks)], 0)]:
             class Odd(Agent):
-                def replies(self, request):
-                    return [reply_to(request, bindings, status)] if is_get(request) else super().replies(request)
+                def replies(self, packet):
+                    return [Request(packet).reply(bindings, status)] if is_get(packet) else super().replies(packet)
 
             self.assertEqual(poll(Odd(SWITCH), "traffic 1"), (1, "", NO_UPTIME))
 
@@ -123,10 +113,10 @@ class Traffic(unittest.TestCase):
         class Echoing(Changing):
             sent = []
 
-            def replies(self, request):
-                up = [(UPTIME, SWITCH[UPTIME])]
-                foreign = [reply_to(request, up, version=b"\0"), reply_to(request, up, community=b"publix")]
-                self.sent = self.sent + foreign + super().replies(request)
+            def replies(self, packet):
+                request, up = Request(packet), [binding(UPTIME, SWITCH[UPTIME])]
+                foreign = [request.reply(up, version=V1), request.reply(up, community=b"publix")]
+                self.sent = self.sent + foreign + super().replies(packet)
                 return self.sent
 
         device = Echoing(Agent(SWITCH), Agent({**SWITCH, UPTIME: number(50, 0x43)}))
