@@ -86,10 +86,12 @@ class Agent:
                 bindings.append(given)
         return request.reply(bindings)
 
-    def answer_one(self, listener):
-        request, sender = listener.recvfrom(65536)
-        for reply in self.replies(request):
-            listener.sendto(reply, sender)
+
+def answer_one(device, listener):
+    """Gives the next packet to a device, which is anything with `replies(packet)`, and sends those back."""
+    packet, sender = listener.recvfrom(65536)
+    for reply in device.replies(packet):
+        listener.sendto(reply, sender)
 
 
 def listen(port, timeout):
@@ -104,6 +106,6 @@ if __name__ == "__main__":
     with listen(int(sys.argv[1]), timeout=60) as listener:
         try:
             while True:
-                agent.answer_one(listener)
+                answer_one(agent, listener)
         except socket.timeout:
             pass

@@ -4,7 +4,6 @@ import sys
 
 from fake_rack import BYTES_IN, BYTES_IN_32, BYTES_OUT, BYTES_OUT_32, NAME, UPTIME, Agent
 from packets import number, octets
-from test_rackpoll import poll
 
 RATE = 1_000_000
 
@@ -20,14 +19,8 @@ SILENCE = pause(0xFFFF)
 class Timed:
     """A device with `replies_at(ms, packet)`. Each answer has to have the awaited reply, or use up the try."""
 
-    answer_one = Agent.answer_one
-
     def replies(self, packet):
         return self.replies_at(int.from_bytes(packet[:8], sys.byteorder), packet[8:])
-
-
-def poll_timed(device, table, version="v2c"):
-    return poll(device, table, version, program=["tmp/rackpoll_fake_time"])
 
 
 def steady_switch(port_count, ms, uptime):
@@ -38,7 +31,3 @@ def steady_switch(port_count, ms, uptime):
         values[(*BYTES_IN, port)] = values[(*BYTES_OUT, port)] = number(carried, 0x46)
         values[(*BYTES_IN_32, port)] = values[(*BYTES_OUT_32, port)] = number(carried % 2**32, 0x41)
     return Agent(values)
-
-
-def rates_in(output):
-    return [cell for line in output.splitlines()[1:] for cell in line.split("\t")[2:]]

@@ -1,15 +1,12 @@
 """Runs the built rackpoll against pretend devices that leave requests unanswered, over UDP."""
-import errno
-import os
 import time
 import unittest
 
 from fake_rack import BYTES_IN, NAME, STATUS, Agent, listen
+from output import CONNECTION_REFUSED, NO_REPLY, PORTS_HEADING, SKEW_WARNING, UPTIME_TIMED_OUT
 from packets import GET, TOO_BIG, Request, number, octets
-from test_rackpoll import HEADING, poll, run_on_port
-from test_traffic import STILL, SWITCH, WARNING
-
-NO_REPLY = f"no reply: {os.strerror(errno.ETIMEDOUT)}\n"
+from running import poll, run_on_port
+from test_traffic import STILL, SWITCH
 
 
 def ports(count):
@@ -22,9 +19,9 @@ def ports(count):
     return values
 
 
-def printed(count):
+def ports_table(count):
     rows = (f'{port}\t"GigabitEthernet1/0/{port} Interface"\t1\t{2**40 + port}\n' for port in range(1, count + 1))
-    return HEADING + "".join(rows)
+    return PORTS_HEADING + "".join(rows)
 
 
 class Watched(Agent):
@@ -45,7 +42,7 @@ class Watched(Agent):
 class AskingForLess(unittest.TestCase):
     def test_a_device_that_ignores_large_batches(self):
         device = Watched(ports(12), lambda batches: batches[-1] > 5)
-        self.assertEqual(poll(device, "ports"), (0, printed(12), ""))
+        self.assertEqual(poll(device, "ports"), (0, ports_table(12), ""))
         self.assertEqual(device.batches, [20, 20, 20, 10, 5, 5, 5])
 
     def test_a_network_that_loses_large_replies(self):
@@ -56,12 +53,12 @@ class AskingForLess(unittest.TestCase):
                 return [reply for reply in super().replies(packet) if len(reply) <= 1472]
 
         device = Narrow(ports(52))
-        self.assertEqual(poll(device, "ports"), (0, printed(52), ""))
+        self.assertEqual(poll(device, "ports"), (0, ports_table(52), ""))
         self.assertEqual(device.batches, [20] * 3 + [10] * 6)
 
     def test_it_gives_up_when_there_is_nothing_smaller(self):
         device = Watched(ports(12), lambda batches: True)
-        self.assertEqual(poll(device, "ports", "v1"), (1, HEADING, NO_REPLY))
+        self.assertEqual(poll(device, "ports", "v1"), (1, PORTS_HEADING, NO_REPLY))
         self.assertEqual(device.asked, [[NAME, STATUS, BYTES_IN]] * 3 + [[NAME]])
 
     def test_after_an_answer_even_too_big_the_next_request_gets_three_tries(self):
@@ -71,7 +68,7 @@ class AskingForLess(unittest.TestCase):
                 return [Request(packet).reply([], TOO_BIG)] if self.batches[-1] == 10 else replies
 
         device = Fussy(ports(3), lambda batches: batches[-1] > 2)
-        self.assertEqual(poll(device, "ports"), (0, printed(3), ""))
+        self.assertEqual(poll(device, "ports"), (0, ports_table(3), ""))
         self.assertEqual(device.batches, [20, 20, 20, 10, 5, 5, 5, 2, 2])
 
     def test_a_socket_error_ends_the_walk_at_once(self):
@@ -80,15 +77,14 @@ class AskingForLess(unittest.TestCase):
             listener.connect(listener.getsockname())
             began = time.monotonic()
             result = run_on_port(listener.getsockname()[1])
-        self.assertEqual(result, (1, HEADING, f"no reply: {os.strerror(errno.ECONNREFUSED)}\n"))
+        self.assertEqual(result, (1, PORTS_HEADING, CONNECTION_REFUSED))
         self.assertLess(time.monotonic() - began, 3)
 
     def test_each_walk_starts_at_20_and_an_uptime_just_gets_three_tries(self):
         device = Watched(SWITCH, lambda batches: len(batches) in (1, 2, 3, 5, 6))
-        self.assertEqual(poll(device, "traffic 1"), (1, STILL, WARNING))
+        self.assertEqual(poll(device, "traffic 1"), (1, STILL, SKEW_WARNING))
         self.assertEqual(device.batches, [20, 20, 20, 10, "get", "get", "get", 20, "get"])
 
         device = Watched(SWITCH, lambda batches: batches[-1] == "get")
-        error = f"the uptime couldn't be read: {os.strerror(errno.ETIMEDOUT)}\n"
-        self.assertEqual(poll(device, "traffic 1"), (1, "", error))
+        self.assertEqual(poll(device, "traffic 1"), (1, "", UPTIME_TIMED_OUT))
         self.assertEqual(device.batches, [20, "get", "get", "get"])

@@ -3,14 +3,15 @@ import random
 import unittest
 
 from fake_rack import BYTES_IN, UPTIME, Agent
-from fake_time import RATE, Timed, pause, poll_timed, rates_in, steady_switch
+from fake_time import RATE, Timed, pause, steady_switch
+from output import CLOCKS_DISAGREE, rates_in
 from packets import is_get, number
+from running import poll, poll_timed
 from test_asking_for_less import Watched
-from test_rackpoll import poll
 from test_timeouts import ONE_PORT, USUAL
 from test_traffic import DAY, Changing
 
-DISAGREE = (1, "", "the device's clock and mine disagree\n")
+NO_RATES = (1, "", CLOCKS_DISAGREE)
 HOUR = 60 * 60 * 100
 
 
@@ -38,14 +39,14 @@ class Jumping(Timed):
 class Clocks(unittest.TestCase):
     def test_a_missed_hour_makes_no_spike(self):
         later = {**up_for(DAY + HOUR), (*BYTES_IN, 1): number(3600 * 10**6, 0x46)}
-        self.assertEqual(poll(Changing(Agent(ONE_PORT), Agent(later)), "traffic 1"), DISAGREE)
+        self.assertEqual(poll(Changing(Agent(ONE_PORT), Agent(later)), "traffic 1"), NO_RATES)
 
     def test_a_missed_hour_hides_no_restart(self):
-        self.assertEqual(poll(going_from(6_000, 180_000), "traffic 1"), DISAGREE)
+        self.assertEqual(poll(going_from(6_000, 180_000), "traffic 1"), NO_RATES)
 
     def test_there_is_then_no_warning_about_timeouts(self):
         later = Watched(up_for(DAY + HOUR), lambda batches: len(batches) == 1)
-        self.assertEqual(poll(Changing(Agent(ONE_PORT), later), "traffic 1"), DISAGREE)
+        self.assertEqual(poll(Changing(Agent(ONE_PORT), later), "traffic 1"), NO_RATES)
 
     def test_a_gain_that_fits_gives_rates_and_a_fall_is_a_restart(self):
         self.assertEqual(poll(going_from(DAY, DAY + 300), "traffic 1"), (0, USUAL, ""))
@@ -54,7 +55,7 @@ class Clocks(unittest.TestCase):
     def test_a_gain_of_exactly_the_margin_fits(self):
         # The span is rounded up to 10.1 seconds, so the most is 10.1 + 1.01 + 2.
         self.assertEqual(poll_timed(Jumping([DAY, DAY + 1311], delays=[0, 0, 0, 99]), "traffic 10")[0], 0)
-        self.assertEqual(poll_timed(Jumping([DAY, DAY + 1312], delays=[0, 0, 0, 99]), "traffic 10"), DISAGREE)
+        self.assertEqual(poll_timed(Jumping([DAY, DAY + 1312], delays=[0, 0, 0, 99]), "traffic 10"), NO_RATES)
 
     def test_any_two_uptimes_disagree_with_the_clock_just_as_the_rule_says(self):
         for seed in range(200):
@@ -69,7 +70,7 @@ class Clocks(unittest.TestCase):
 
             with self.subTest(seed=seed):
                 if later - earlier > most:
-                    self.assertEqual(result, DISAGREE)
+                    self.assertEqual(result, NO_RATES)
                 else:
                     self.assertEqual((result[0], result[2]), (0, ""))
                     has_restarted = later < earlier or 10 * later < span_ms
@@ -83,7 +84,7 @@ class Clocks(unittest.TestCase):
             result = poll_timed(device, f"traffic {seconds}")
 
             with self.subTest(seed=seed):
-                if missed_ms == 0 or result != DISAGREE:
+                if missed_ms == 0 or result != NO_RATES:
                     rate_in, rate_out = map(float, rates_in(result[1]))
                     # An uptime only counts whole hundredths of a second.
                     self.assertTrue(RATE <= rate_in == rate_out <= RATE * (1.1 + 2.01 / seconds), rate_in)

@@ -5,12 +5,12 @@ import unittest
 from concurrent.futures import ThreadPoolExecutor
 
 from fake_rack import NEIGHBOR, Agent
+from output import NEIGHBORS_HEADING, PORTS_HEADING, UNWRITTEN
 from packets import is_request, octets
+from running import poll, poll_into
 from test_asking_for_less import ports
-from test_rackpoll import HEADING, poll, poll_into
 from test_timeouts import ONE_PORT
 
-UNWRITTEN = "the table couldn't be written\n"
 ODD_NEIGHBOR = {(*NEIGHBOR, 1, 4, 10, 0, 0, 1): octets(bytes(6))}
 
 
@@ -43,8 +43,8 @@ class ClosedStreams(unittest.TestCase):
                     self.assertEqual(poll_closed(values, table, ">&-", buffering), (1, "", UNWRITTEN, []))
 
     def test_with_errors_closed_the_messages_do_not_go_to_the_device(self):
-        self.assertEqual(poll_closed(ONE_PORT, "ports", "2>&-"), (0, HEADING + '1\t"uplink"\t1\t5\n', "", []))
-        self.assertEqual(poll_closed(ODD_NEIGHBOR, "neighbors", "2>&-"), (1, "port\taddress\thardware\n", "", []))
+        self.assertEqual(poll_closed(ONE_PORT, "ports", "2>&-"), (0, PORTS_HEADING + '1\t"uplink"\t1\t5\n', "", []))
+        self.assertEqual(poll_closed(ODD_NEIGHBOR, "neighbors", "2>&-"), (1, NEIGHBORS_HEADING, "", []))
 
     def test_whichever_streams_are_closed_only_their_own_text_is_lost(self):
         # These give a small table, a large one, a table and a message, rates, and just a message.

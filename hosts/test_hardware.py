@@ -3,10 +3,9 @@ import random
 import unittest
 
 from fake_rack import BYTES_IN, CHECK, NAME, NEIGHBOR, OUTPUT, RACK, STATUS, UPTIME, Agent
+from output import NEIGHBORS_HEADING
 from packets import element, octets
-from test_rackpoll import poll
-
-HEADING = "port\taddress\thardware\n"
+from running import poll
 
 
 def draw_bytes(draw, size):
@@ -39,7 +38,7 @@ class Hardware(unittest.TestCase):
             '1\t10.0.0.3\t""\n'
             "1\t10.0.0.4\t0x0001020304050607\n"
         )
-        self.assertEqual(poll(device, "neighbors"), (0, HEADING + rows, ""))
+        self.assertEqual(poll(device, "neighbors"), (0, NEIGHBORS_HEADING + rows, ""))
 
     def test_a_name_of_six_bytes_is_still_text(self):
         self.assertIn('\n1\t"uplink"\t', poll(Agent(RACK), "ports")[1])

@@ -3,14 +3,11 @@ import random
 import unittest
 
 from fake_rack import CHECK, NEIGHBOR, UPTIME, Agent
-from fake_time import SILENCE, Timed, pause, poll_timed
+from fake_time import SILENCE, Timed, pause
+from output import NEIGHBORS_HEADING, NO_REPLY, TOO_LONG
 from packets import GENERAL_ERROR, GET, NO_SUCH_INSTANCE, TOO_BIG, V1, V2C, Request, binding, number, octets
-from test_asking_for_less import NO_REPLY
-from test_hardware import HEADING
-from test_rackpoll import poll
+from running import poll, poll_timed
 from test_traffic import DAY
-
-TOO_LONG = "the walk is too long\n"
 
 
 class Counting(Agent):
@@ -25,8 +22,8 @@ def neighbors(count):
     return Counting({(*NEIGHBOR, 1, 10, 0, *divmod(row, 256)): octets(b"") for row in range(count)})
 
 
-def printed(count):
-    return HEADING + "".join(f'1\t10.0.{row // 256}.{row % 256}\t""\n' for row in range(count))
+def neighbors_table(count):
+    return NEIGHBORS_HEADING + "".join(f'1\t10.0.{row // 256}.{row % 256}\t""\n' for row in range(count))
 
 
 class Endless(Timed):
@@ -70,14 +67,14 @@ class LongWalks(unittest.TestCase):
         device = neighbors(9_999)
         status, output, errors = poll(device, "neighbors", "v1")
         self.assertEqual((status, errors, device.requests), (0, "", 10_000))
-        self.assertTrue(output == printed(9_999))
+        self.assertTrue(output == neighbors_table(9_999))
 
     def test_a_walk_that_goes_on_is_stopped(self):
         # To a rackpoll that stops, these never end. One that doesn't fails the test, and doesn't hang it.
         device = neighbors(20_000)
         status, output, errors = poll(device, "neighbors", "v1")
         self.assertEqual((status, errors, device.requests), (1, TOO_LONG, 10_000))
-        self.assertTrue(output == printed(10_000))
+        self.assertTrue(output == neighbors_table(10_000))
 
     def test_every_endless_table_stops_after_10_000_answers(self):
         for seed, (table, version, value, row_count) in enumerate([
@@ -108,5 +105,5 @@ class LongWalks(unittest.TestCase):
                 return [pause(300), Request(packet).reply([], community=b"other")] * 4
 
         device = Babbling()
-        self.assertEqual(poll_timed(device, "neighbors", "v1"), (1, HEADING, NO_REPLY))
+        self.assertEqual(poll_timed(device, "neighbors", "v1"), (1, NEIGHBORS_HEADING, NO_REPLY))
         self.assertEqual(device.asked_at, 2000)

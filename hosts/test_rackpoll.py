@@ -1,15 +1,14 @@
 """Runs the built rackpoll against pretend devices, over UDP."""
 import os
 import socket
-import subprocess
-import tempfile
 import unittest
 
 from fake_rack import BYTES_IN, NAME, RACK, STATUS, Agent, listen
+from output import DAMAGED, NEIGHBORS_HEADING, PORTS_HEADING, POWER_HEADING, UNWRITTEN
 from packets import number, octets
+from running import poll, poll_into, run_on_port
 
-HEADING = "port\tname\tstatus\tbytes in\n"
-PORTS = HEADING + (
+RACK_PORTS = PORTS_HEADING + (
     '1\t"uplink"\t1\t18446744073709551615\n'
     '2\t"nas"\t2\t-\n'
     "9\t-\t2\t-\n"
@@ -17,39 +16,9 @@ PORTS = HEADING + (
 )
 
 
-def poll_into(out, agent, table, version="v2c", community="public", program=("tmp/rackpoll",)):
-    """Runs rackpoll with its output in `out`, and returns its exit status and errors."""
-    with listen(0, timeout=0.01) as listener:
-        command = [*program, "127.0.0.1", str(listener.getsockname()[1]), version, community, *table.split(" ")]
-        with subprocess.Popen(command, stdout=out, stderr=subprocess.PIPE, text=True) as process:
-            # The agent also gets whatever rackpoll sent just before it ended.
-            while True:
-                has_ended = process.poll() is not None
-                try:
-                    agent.answer_one(listener)
-                except socket.timeout:
-                    if has_ended:
-                        return process.returncode, process.stderr.read()
-
-
-def poll(agent, table, version="v2c", community="public", program=("tmp/rackpoll",)):
-    """Returns rackpoll's exit status, output and errors."""
-    with tempfile.TemporaryFile("w+") as out:
-        status, errors = poll_into(out, agent, table, version, community, program)
-        out.seek(0)
-        return status, out.read(), errors
-
-
-def run_on_port(port):
-    """Returns rackpoll's exit status, output and errors, with no device to answer it."""
-    command = ["tmp/rackpoll", "127.0.0.1", str(port), "v2c", "public", "ports"]
-    process = subprocess.run(command, capture_output=True, text=True)
-    return process.returncode, process.stdout, process.stderr
-
-
 def ports_that_print_as(size):
     """Returns a device whose table of ports is this many bytes when it's printed."""
-    count, extra = divmod(size - len(HEADING), 100)
+    count, extra = divmod(size - len(PORTS_HEADING), 100)
     values = {}
     for row in range(count):
         length = 100 - len('100\t""\t-\t-\n') + (extra if row == 0 else 0)
@@ -59,12 +28,12 @@ def ports_that_print_as(size):
 
 class Rackpoll(unittest.TestCase):
     def test_gaps_and_large_counters(self):
-        self.assertEqual(poll(Agent(RACK), "ports"), (0, PORTS, ""))
+        self.assertEqual(poll(Agent(RACK), "ports"), (0, RACK_PORTS, ""))
 
     def test_each_kind_of_key_in_both_versions(self):
         expected = {
-            "neighbors": "port\taddress\thardware\n1\t192.168.0.9\t00:1b:21:ab:cd:ef\n1\t192.168.0.10\t00:1b:21:00:01:02\n",
-            "power": "line\tvolts\twatts\n1\t230\t-\n2\t229\t85\n",
+            "neighbors": NEIGHBORS_HEADING + "1\t192.168.0.9\t00:1b:21:ab:cd:ef\n1\t192.168.0.10\t00:1b:21:00:01:02\n",
+            "power": POWER_HEADING + "1\t230\t-\n2\t229\t85\n",
             "checks": 'check\toutput\n"fan"\t"1200 rpm"\n"door"\t"closed"\n',
         }
         for table, output in expected.items():
@@ -82,7 +51,7 @@ class Rackpoll(unittest.TestCase):
                     self.sent += super().replies(packet)
                 return self.sent
 
-        self.assertEqual(poll(Flaky(RACK), "power", "v1"), (0, "line\tvolts\twatts\n1\t230\t-\n2\t229\t85\n", ""))
+        self.assertEqual(poll(Flaky(RACK), "power", "v1"), (0, POWER_HEADING + "1\t230\t-\n2\t229\t85\n", ""))
 
     def test_a_damaged_packet_is_reported_and_passed_over(self):
         class Noisy(Agent):
@@ -90,7 +59,7 @@ class Rackpoll(unittest.TestCase):
                 [reply] = super().replies(packet)
                 return [reply[:-1], reply]
 
-        self.assertEqual(poll(Noisy(RACK), "ports"), (0, PORTS, "the packet isn't one complete SNMP message\n"))
+        self.assertEqual(poll(Noisy(RACK), "ports"), (0, RACK_PORTS, DAMAGED))
 
     def test_a_device_that_is_stuck(self):
         class Stuck(Agent):
@@ -99,18 +68,18 @@ class Rackpoll(unittest.TestCase):
 
         rows = '1\t"uplink"\t1\t18446744073709551615\n2\t"nas"\t2\t-\n10\t"camera"\t?\t9007199254740993\n'
         error = "column 1 failed to advance at 1.3.6.1.2.1.2.2.1.8.2\n"
-        self.assertEqual(poll(Stuck(RACK), "ports"), (1, HEADING + rows, error))
+        self.assertEqual(poll(Stuck(RACK), "ports"), (1, PORTS_HEADING + rows, error))
 
     def test_a_device_that_never_answers(self):
         status, output, errors = poll(Agent(RACK), "ports", community="wrong")
-        self.assertEqual((status, output, errors.split(":")[0]), (1, HEADING, "no reply"))
+        self.assertEqual((status, output, errors.split(":")[0]), (1, PORTS_HEADING, "no reply"))
 
     def test_a_table_that_cannot_be_written_is_an_error(self):
         # The write that fails is the one for the last byte, so nothing is left to flush.
         agent = ports_that_print_as(4097)
         self.assertEqual(len(poll(agent, "ports")[1]), 4097)
         with open(os.devnull) as read_only:
-            self.assertEqual(poll_into(read_only, agent, "ports"), (1, "the table couldn't be written\n"))
+            self.assertEqual(poll_into(read_only, agent, "ports"), (1, UNWRITTEN))
 
     def test_a_port_that_is_too_large_is_not_taken_for_another(self):
         with listen(0, timeout=0.05) as listener:
@@ -125,7 +94,7 @@ class Rackpoll(unittest.TestCase):
                 self.assertEqual(run_on_port(port), (1, "", f"{port}: a port is a number from 1 to 65535\n"))
 
     def test_a_table_far_larger_than_a_rack_has(self):
-        values, lines = {}, [HEADING]
+        values, lines = {}, [PORTS_HEADING]
         for port in range(1, 50_001):
             values[(*NAME, port)] = octets(b"p%d" % port)
             if port % 3:

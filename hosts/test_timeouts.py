@@ -1,16 +1,16 @@
 """Checks that the built rackpoll warns when timeouts may have skewed its rates."""
 import random
-import test_rackpoll
 import unittest
 
 from fake_rack import BYTES_IN, BYTES_OUT, NAME, STATUS, UPTIME
-from fake_time import RATE, SILENCE, Timed, pause, poll_timed, rates_in, steady_switch
+from fake_time import RATE, SILENCE, Timed, pause, steady_switch
+from output import NO_REPLY, PORTS_HEADING, SKEW_WARNING, TRAFFIC_HEADING, UPTIME_TIMED_OUT, rates_in
 from packets import Request, is_get, number, octets
-from test_asking_for_less import NO_REPLY, Watched
-from test_rackpoll import poll
-from test_traffic import DAY, HEADING, WARNING
+from running import poll, poll_timed
+from test_asking_for_less import Watched
+from test_traffic import DAY
 
-USUAL = HEADING + '1\t"uplink"\t0.000\t0.000\n'
+USUAL = TRAFFIC_HEADING + '1\t"uplink"\t0.000\t0.000\n'
 
 ONE_PORT = {
     UPTIME: number(DAY, 0x43),
@@ -63,29 +63,29 @@ class Timeouts(unittest.TestCase):
                               ([1, 4], [20, 20, "get", 20, 20, "get"])]:
             with self.subTest(lost=lost):
                 device = ignoring(*lost)
-                self.assertEqual(poll(device, "traffic 1"), (1, USUAL, WARNING))
+                self.assertEqual(poll(device, "traffic 1"), (1, USUAL, SKEW_WARNING))
                 self.assertEqual(device.batches, batches)
 
     def test_a_lost_try_for_an_uptime_or_a_plain_table_gives_none(self):
         device = ignoring(2, 5)
         self.assertEqual(poll(device, "traffic 1"), (0, USUAL, ""))
         self.assertEqual(device.batches, [20, "get", "get", 20, "get", "get"])
-        self.assertEqual(poll(ignoring(1), "ports"), (0, test_rackpoll.HEADING + '1\t"uplink"\t1\t5\n', ""))
+        self.assertEqual(poll(ignoring(1), "ports"), (0, PORTS_HEADING + '1\t"uplink"\t1\t5\n', ""))
 
     def test_one_timeout_in_each_walk_passes_at_10_seconds_and_not_at_9(self):
-        for seconds, expected in (10, (0, "")), (9, (1, WARNING)):
+        for seconds, expected in (10, (0, "")), (9, (1, SKEW_WARNING)):
             status, _, errors = poll_timed(Lossy(1, ["lost"], [], ["lost"], []), f"traffic {seconds}")
             self.assertEqual((status, errors), expected)
 
     def test_a_walk_that_fails_still_counts_its_timeouts(self):
         # Over v1, it gives up after three tries and one smaller one.
-        for seconds, errors in (40, NO_REPLY), (39, NO_REPLY + WARNING):
+        for seconds, errors in (40, NO_REPLY), (39, NO_REPLY + SKEW_WARNING):
             device = Lossy(1, [], [], ["lost"] * 4, [])
-            self.assertEqual(poll_timed(device, f"traffic {seconds}", "v1"), (1, HEADING, errors))
+            self.assertEqual(poll_timed(device, f"traffic {seconds}", "v1"), (1, TRAFFIC_HEADING, errors))
 
     def test_there_is_no_warning_without_a_table(self):
         status, output, errors = poll_timed(Lossy(1, ["lost"], [], [], ["lost"] * 3), "traffic 1")
-        self.assertEqual((status, output, errors), (1, "", NO_REPLY.replace("no reply", "the uptime couldn't be read")))
+        self.assertEqual((status, output, errors), (1, "", UPTIME_TIMED_OUT))
 
     def test_whatever_times_out_a_rate_is_within_a_tenth_or_has_a_warning(self):
         for seed in range(200):
@@ -106,4 +106,4 @@ class Timeouts(unittest.TestCase):
 
             with self.subTest("the rule", seed=seed):
                 earlier, _, later, _ = device.timeouts
-                self.assertEqual((status, errors), (1, WARNING) if 10 * max(earlier, later) > seconds else (0, ""))
+                self.assertEqual((status, errors), (1, SKEW_WARNING) if 10 * max(earlier, later) > seconds else (0, ""))

@@ -4,14 +4,12 @@ import time
 import unittest
 
 from fake_rack import BYTES_IN, BYTES_IN_32, BYTES_OUT, BYTES_OUT_32, NAME, UPTIME, Agent
+from output import NO_UPTIME, TRAFFIC_HEADING, UNWRITTEN
 from packets import GENERAL_ERROR, V1, Request, binding, is_get, number, octets
-from test_rackpoll import poll, poll_into
+from running import poll, poll_into
 
 DAY = 24 * 60 * 60 * 100
-HEADING = "port\tname\tbytes in/s\tbytes out/s\n"
-STILL = HEADING + '1\t"uplink"\t0.000\t0.000\n2\t"nas"\tmissing\tmissing\n'
-NO_UPTIME = "the uptime couldn't be read: the device's reply has none\n"
-WARNING = "timeouts may have skewed the rates: try a longer wait\n"
+STILL = TRAFFIC_HEADING + '1\t"uplink"\t0.000\t0.000\n2\t"nas"\tmissing\tmissing\n'
 
 SWITCH = {
     UPTIME: number(DAY, 0x43),
@@ -24,8 +22,6 @@ SWITCH = {
 
 class Changing:
     """A device that's one agent until its uptime has been asked for, and another from then on."""
-
-    answer_one = Agent.answer_one
 
     def __init__(self, earlier, later):
         self.agent, self.later = earlier, later
@@ -69,9 +65,9 @@ class Traffic(unittest.TestCase):
             self.assertTrue(2 * ceiling / elapsed <= float(rate_in) <= ceiling, rate_in)
 
     def test_a_restart_or_a_new_name_gives_no_rate(self):
-        restarted = HEADING + '1\t"uplink"\trestarted\trestarted\n2\t"nas"\trestarted\trestarted\n'
+        restarted = TRAFFIC_HEADING + '1\t"uplink"\trestarted\trestarted\n2\t"nas"\trestarted\trestarted\n'
         self.assertEqual(poll(switch_with({UPTIME: number(DAY - 1, 0x43)}), "traffic 1"), (0, restarted, ""))
-        renamed = HEADING + '1\t"uplink"\t0.000\t0.000\n2\t"tv"\treplaced\treplaced\n'
+        renamed = TRAFFIC_HEADING + '1\t"uplink"\t0.000\t0.000\n2\t"tv"\treplaced\treplaced\n'
         self.assertEqual(poll(switch_with({(*NAME, 2): octets(b"tv")}), "traffic 1", "v1"), (0, renamed, ""))
 
     def test_either_walk_failing_is_an_error(self):
@@ -80,7 +76,7 @@ class Traffic(unittest.TestCase):
                 return name if name == (*NAME, 1) else super().after(name, is_v1)
 
         error = "column 0 failed to advance at 1.3.6.1.2.1.2.2.1.2.1\n"
-        rows = HEADING + '1\t"uplink"\t0.000\t0.000\n'
+        rows = TRAFFIC_HEADING + '1\t"uplink"\t0.000\t0.000\n'
         self.assertEqual(poll(Changing(Agent(SWITCH), Stuck(SWITCH)), "traffic 1"), (1, rows, error))
         rows += '2\t"nas"\tunread\tunread\n'
         self.assertEqual(poll(Changing(Stuck(SWITCH), Agent(SWITCH)), "traffic 1"), (1, rows, error))
@@ -124,4 +120,4 @@ class Traffic(unittest.TestCase):
 
     def test_rates_that_cannot_be_written_are_an_error(self):
         with open(os.devnull) as read_only:
-            self.assertEqual(poll_into(read_only, Agent(SWITCH), "traffic 1"), (1, "the table couldn't be written\n"))
+            self.assertEqual(poll_into(read_only, Agent(SWITCH), "traffic 1"), (1, UNWRITTEN))
