@@ -8,7 +8,7 @@ import socket
 import sys
 
 from packets import (END_OF_VIEW, GET, GET_BULK, NO_SUCH_NAME, NO_SUCH_OBJECT, NULL, TOO_BIG, V1, Request, binding,
-                     number, octets)
+                     counter64, number, octets, time_ticks)
 
 MIB_2 = (1, 3, 6, 1, 2, 1)
 NAME, STATUS, BYTES_IN = (*MIB_2, 2, 2, 1, 2), (*MIB_2, 2, 2, 1, 8), (*MIB_2, 31, 1, 1, 1, 6)
@@ -18,7 +18,7 @@ NEIGHBOR, OUTPUT = (*MIB_2, 4, 22, 1, 2), (*MIB_2, 33, 1, 4, 4, 1)
 CHECK = (1, 3, 6, 1, 4, 1, 8072, 1, 3, 2, 3, 1, 1)
 
 RACK = {
-    UPTIME: number(24 * 60 * 60 * 100, 0x43),
+    UPTIME: time_ticks(24 * 60 * 60 * 100),
     (*NAME, 1): octets(b"uplink"),
     (*NAME, 2): octets(b"nas"),
     (*NAME, 10): octets(b"camera"),
@@ -26,10 +26,10 @@ RACK = {
     (*STATUS, 2): number(2),
     (*STATUS, 9): number(2),
     (*STATUS, 10): number(1),
-    (*BYTES_IN, 1): number(2**64 - 1, 0x46),
-    (*BYTES_IN, 10): number(2**53 + 1, 0x46),
-    (*BYTES_OUT, 1): number(7000, 0x46),
-    (*BYTES_OUT, 10): number(300, 0x46),
+    (*BYTES_IN, 1): counter64(2**64 - 1),
+    (*BYTES_IN, 10): counter64(2**53 + 1),
+    (*BYTES_OUT, 1): counter64(7000),
+    (*BYTES_OUT, 10): counter64(300),
     (*NEIGHBOR, 1, 192, 168, 0, 9): octets(bytes.fromhex("001b21abcdef")),
     (*NEIGHBOR, 1, 192, 168, 0, 10): octets(bytes.fromhex("001b21000102")),
     (*OUTPUT, 2, 1): number(230),

@@ -19,6 +19,18 @@ def number(value, tag=0x02):
     return element(tag, value.to_bytes(value.bit_length() // 8 + 1, "big", signed=True))
 
 
+def counter32(value):
+    return number(value, 0x41)
+
+
+def time_ticks(value):
+    return number(value, 0x43)
+
+
+def counter64(value):
+    return number(value, 0x46)
+
+
 def octets(content):
     return element(0x04, content)
 

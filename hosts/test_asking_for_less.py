@@ -4,24 +4,9 @@ import unittest
 
 from fake_rack import BYTES_IN, NAME, STATUS, Agent, listen
 from output import CONNECTION_REFUSED, NO_REPLY, PORTS_HEADING, SKEW_WARNING, UPTIME_TIMED_OUT
-from packets import GET, TOO_BIG, Request, number, octets
+from packets import GET, TOO_BIG, Request
 from running import poll, run_on_port
-from test_traffic import STILL, SWITCH
-
-
-def ports(count):
-    """Returns the values of a device that has all three columns for each port."""
-    values = {}
-    for port in range(1, count + 1):
-        values[(*NAME, port)] = octets(b"GigabitEthernet1/0/%d Interface" % port)
-        values[(*STATUS, port)] = number(1)
-        values[(*BYTES_IN, port)] = number(2**40 + port, 0x46)
-    return values
-
-
-def ports_table(count):
-    rows = (f'{port}\t"GigabitEthernet1/0/{port} Interface"\t1\t{2**40 + port}\n' for port in range(1, count + 1))
-    return PORTS_HEADING + "".join(rows)
+from switches import TWO_PORTS, TWO_PORTS_RATES, many_ports, many_ports_table
 
 
 class Watched(Agent):
@@ -41,8 +26,8 @@ class Watched(Agent):
 
 class AskingForLess(unittest.TestCase):
     def test_a_device_that_ignores_large_batches(self):
-        device = Watched(ports(12), lambda batches: batches[-1] > 5)
-        self.assertEqual(poll(device, "ports"), (0, ports_table(12), ""))
+        device = Watched(many_ports(12), lambda batches: batches[-1] > 5)
+        self.assertEqual(poll(device, "ports"), (0, many_ports_table(12), ""))
         self.assertEqual(device.batches, [20, 20, 20, 10, 5, 5, 5])
 
     def test_a_network_that_loses_large_replies(self):
@@ -52,12 +37,12 @@ class AskingForLess(unittest.TestCase):
             def replies(self, packet):
                 return [reply for reply in super().replies(packet) if len(reply) <= 1472]
 
-        device = Narrow(ports(52))
-        self.assertEqual(poll(device, "ports"), (0, ports_table(52), ""))
+        device = Narrow(many_ports(52))
+        self.assertEqual(poll(device, "ports"), (0, many_ports_table(52), ""))
         self.assertEqual(device.batches, [20] * 3 + [10] * 6)
 
     def test_it_gives_up_when_there_is_nothing_smaller(self):
-        device = Watched(ports(12), lambda batches: True)
+        device = Watched(many_ports(12), lambda batches: True)
         self.assertEqual(poll(device, "ports", "v1"), (1, PORTS_HEADING, NO_REPLY))
         self.assertEqual(device.asked, [[NAME, STATUS, BYTES_IN]] * 3 + [[NAME]])
 
@@ -67,8 +52,8 @@ class AskingForLess(unittest.TestCase):
                 replies = super().replies(packet)
                 return [Request(packet).reply([], TOO_BIG)] if self.batches[-1] == 10 else replies
 
-        device = Fussy(ports(3), lambda batches: batches[-1] > 2)
-        self.assertEqual(poll(device, "ports"), (0, ports_table(3), ""))
+        device = Fussy(many_ports(3), lambda batches: batches[-1] > 2)
+        self.assertEqual(poll(device, "ports"), (0, many_ports_table(3), ""))
         self.assertEqual(device.batches, [20, 20, 20, 10, 5, 5, 5, 2, 2])
 
     def test_a_socket_error_ends_the_walk_at_once(self):
@@ -81,10 +66,10 @@ class AskingForLess(unittest.TestCase):
         self.assertLess(time.monotonic() - began, 3)
 
     def test_each_walk_starts_at_20_and_an_uptime_just_gets_three_tries(self):
-        device = Watched(SWITCH, lambda batches: len(batches) in (1, 2, 3, 5, 6))
-        self.assertEqual(poll(device, "traffic 1"), (1, STILL, SKEW_WARNING))
+        device = Watched(TWO_PORTS, lambda batches: len(batches) in (1, 2, 3, 5, 6))
+        self.assertEqual(poll(device, "traffic 1"), (1, TWO_PORTS_RATES, SKEW_WARNING))
         self.assertEqual(device.batches, [20, 20, 20, 10, "get", "get", "get", 20, "get"])
 
-        device = Watched(SWITCH, lambda batches: batches[-1] == "get")
+        device = Watched(TWO_PORTS, lambda batches: batches[-1] == "get")
         self.assertEqual(poll(device, "traffic 1"), (1, "", UPTIME_TIMED_OUT))
         self.assertEqual(device.batches, [20, "get", "get", "get"])

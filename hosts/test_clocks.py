@@ -3,20 +3,19 @@ import random
 import unittest
 
 from fake_rack import BYTES_IN, UPTIME, Agent
-from fake_time import RATE, Timed, pause, steady_switch
+from fake_time import Timed, pause
 from output import CLOCKS_DISAGREE, rates_in
-from packets import is_get, number
+from packets import counter64, is_get, time_ticks
 from running import poll, poll_timed
+from switches import DAY, HOUR, ONE_PORT, ONE_PORT_RATES, STEADY_RATE, steady_ports
 from test_asking_for_less import Watched
-from test_timeouts import ONE_PORT, USUAL
-from test_traffic import DAY, Changing
+from test_traffic import Changing
 
 NO_RATES = (1, "", CLOCKS_DISAGREE)
-HOUR = 60 * 60 * 100
 
 
 def up_for(ticks):
-    return {**ONE_PORT, UPTIME: number(ticks, 0x43)}
+    return {**ONE_PORT, UPTIME: time_ticks(ticks)}
 
 
 def going_from(earlier, later):
@@ -31,14 +30,14 @@ class Jumping(Timed):
         self.uptimes, self.missed_ms, self.delays, self.polls = uptimes, missed_ms, iter(delays), 0
 
     def replies_at(self, ms, packet):
-        agent = steady_switch(1, ms + self.polls * self.missed_ms, self.uptimes[self.polls])
+        agent = Agent(steady_ports(1, ms + self.polls * self.missed_ms, self.uptimes[self.polls]))
         self.polls += is_get(packet)
         return [pause(next(self.delays)), *agent.replies(packet)]
 
 
 class Clocks(unittest.TestCase):
     def test_a_missed_hour_makes_no_spike(self):
-        later = {**up_for(DAY + HOUR), (*BYTES_IN, 1): number(3600 * 10**6, 0x46)}
+        later = {**up_for(DAY + HOUR), (*BYTES_IN, 1): counter64(3600 * 10**6)}
         self.assertEqual(poll(Changing(Agent(ONE_PORT), Agent(later)), "traffic 1"), NO_RATES)
 
     def test_a_missed_hour_hides_no_restart(self):
@@ -49,8 +48,8 @@ class Clocks(unittest.TestCase):
         self.assertEqual(poll(Changing(Agent(ONE_PORT), later), "traffic 1"), NO_RATES)
 
     def test_a_gain_that_fits_gives_rates_and_a_fall_is_a_restart(self):
-        self.assertEqual(poll(going_from(DAY, DAY + 300), "traffic 1"), (0, USUAL, ""))
-        self.assertEqual(poll(going_from(DAY, DAY - 100), "traffic 1"), (0, USUAL.replace("0.000", "restarted"), ""))
+        self.assertEqual(poll(going_from(DAY, DAY + 300), "traffic 1"), (0, ONE_PORT_RATES, ""))
+        self.assertEqual(poll(going_from(DAY, DAY - 100), "traffic 1"), (0, ONE_PORT_RATES.replace("0.000", "restarted"), ""))
 
     def test_a_gain_of_exactly_the_margin_fits(self):
         # The span is rounded up to 10.1 seconds, so the most is 10.1 + 1.01 + 2.
@@ -87,4 +86,4 @@ class Clocks(unittest.TestCase):
                 if missed_ms == 0 or result != NO_RATES:
                     rate_in, rate_out = map(float, rates_in(result[1]))
                     # An uptime only counts whole hundredths of a second.
-                    self.assertTrue(RATE <= rate_in == rate_out <= RATE * (1.1 + 2.01 / seconds), rate_in)
+                    self.assertTrue(STEADY_RATE <= rate_in == rate_out <= STEADY_RATE * (1.1 + 2.01 / seconds), rate_in)

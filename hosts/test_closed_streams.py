@@ -5,11 +5,10 @@ import unittest
 from concurrent.futures import ThreadPoolExecutor
 
 from fake_rack import NEIGHBOR, Agent
-from output import NEIGHBORS_HEADING, PORTS_HEADING, UNWRITTEN
+from output import NEIGHBORS_HEADING, UNWRITTEN
 from packets import is_request, octets
 from running import poll, poll_into
-from test_asking_for_less import ports
-from test_timeouts import ONE_PORT
+from switches import ONE_PORT, ONE_PORT_TABLE, many_ports
 
 ODD_NEIGHBOR = {(*NEIGHBOR, 1, 4, 10, 0, 0, 1): octets(bytes(6))}
 
@@ -37,18 +36,18 @@ def poll_closed(values, table, closings, buffering=None):
 
 class ClosedStreams(unittest.TestCase):
     def test_with_output_closed_the_table_does_not_go_to_the_device(self):
-        for values, table in (ONE_PORT, "ports"), (ONE_PORT, "traffic 1"), (ports(500), "ports"):
+        for values, table in (ONE_PORT, "ports"), (ONE_PORT, "traffic 1"), (many_ports(500), "ports"):
             for buffering in "L", None:
                 with self.subTest(table=table, values=len(values), buffering=buffering):
                     self.assertEqual(poll_closed(values, table, ">&-", buffering), (1, "", UNWRITTEN, []))
 
     def test_with_errors_closed_the_messages_do_not_go_to_the_device(self):
-        self.assertEqual(poll_closed(ONE_PORT, "ports", "2>&-"), (0, PORTS_HEADING + '1\t"uplink"\t1\t5\n', "", []))
+        self.assertEqual(poll_closed(ONE_PORT, "ports", "2>&-"), (0, ONE_PORT_TABLE, "", []))
         self.assertEqual(poll_closed(ODD_NEIGHBOR, "neighbors", "2>&-"), (1, NEIGHBORS_HEADING, "", []))
 
     def test_whichever_streams_are_closed_only_their_own_text_is_lost(self):
         # These give a small table, a large one, a table and a message, rates, and just a message.
-        for values, table in [(ONE_PORT, "ports"), (ports(500), "ports"), (ODD_NEIGHBOR, "neighbors"),
+        for values, table in [(ONE_PORT, "ports"), (many_ports(500), "ports"), (ODD_NEIGHBOR, "neighbors"),
                               (ONE_PORT, "traffic 1"), ({}, "traffic 1")]:
             usual = poll(Agent(values), table)
             ways = list(itertools.product(["", "<&-"], ["", ">&-"], ["", "2>&-"], [None, "L", "0"]))
@@ -66,5 +65,5 @@ class ClosedStreams(unittest.TestCase):
         reading, writing = os.pipe()
         os.close(reading)
         with open(writing, "w") as pipe:
-            for values in ONE_PORT, ports(500):
+            for values in ONE_PORT, many_ports(500):
                 self.assertEqual(poll_into(pipe, Agent(values), "ports"), (1, UNWRITTEN))

@@ -6,6 +6,7 @@ from fake_rack import BYTES_IN, CHECK, NAME, NEIGHBOR, OUTPUT, RACK, STATUS, UPT
 from output import NEIGHBORS_HEADING
 from packets import element, octets
 from running import poll
+from switches import column_of
 
 
 def draw_bytes(draw, size):
@@ -18,10 +19,6 @@ def cells(values, table, version="v2c"):
     status, output, errors = poll(Agent(values), table, version)
     assert (status, errors) == (0, ""), errors
     return [line.split("\t")[2 if table == "neighbors" else 1:] for line in output.splitlines()[1:]]
-
-
-def column_of(column, values, before=()):
-    return {(*column, *before, 1 + at): value for at, value in enumerate(values)}
 
 
 def as_hardware(values, version="v2c"):

@@ -5,9 +5,10 @@ import unittest
 from fake_rack import CHECK, NEIGHBOR, UPTIME, Agent
 from fake_time import SILENCE, Timed, pause
 from output import NEIGHBORS_HEADING, NO_REPLY, TOO_LONG
-from packets import GENERAL_ERROR, GET, NO_SUCH_INSTANCE, TOO_BIG, V1, V2C, Request, binding, number, octets
+from packets import (GENERAL_ERROR, GET, NO_SUCH_INSTANCE, TOO_BIG, V1, V2C, Request, binding, counter32, counter64,
+                     number, octets, time_ticks)
 from running import poll, poll_timed
-from test_traffic import DAY
+from switches import DAY
 
 
 class Counting(Agent):
@@ -33,7 +34,7 @@ class Endless(Timed):
     From the answer numbered `last` on, it gives an error. By default that's past the limit, so that a
     rackpoll that doesn't stop fails a test, and doesn't hang it."""
 
-    def __init__(self, seed, version, value=number(1, 0x41), last=10_100):
+    def __init__(self, seed, version, value=counter32(1), last=10_100):
         self.draw, self.version = random.Random(seed), V1 if version == "v1" else V2C
         self.value, self.last = value, last
         self.too_big = self.draw.sample(range(1, 1000), 0 if version == "v1" else 3)
@@ -43,7 +44,7 @@ class Endless(Timed):
         request = Request(packet)
         if request.kind == GET:
             self.answers.append(0)
-            return [request.reply([binding(UPTIME, number(DAY + ms // 10, 0x43))], version=self.version)]
+            return [request.reply([binding(UPTIME, time_ticks(DAY + ms // 10))], version=self.version)]
 
         self.has_lost = not self.has_lost and self.draw.random() < 0.01
         if self.has_lost:
@@ -88,7 +89,7 @@ class LongWalks(unittest.TestCase):
                 self.assertEqual(output.count("\n"), 1 + row_count)
 
     def test_each_walk_of_traffic_has_its_own_count(self):
-        device = Endless(0, "v2c", number(1, 0x46))
+        device = Endless(0, "v2c", counter64(1))
         status, output, errors = poll_timed(device, "traffic 3600")
         self.assertEqual((status, errors, device.answers), (1, 2 * TOO_LONG, [10_000, 10_000, 0]))
         self.assertEqual(output.count("\t0.000\t0.000\n"), 9_997)

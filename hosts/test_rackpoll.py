@@ -5,7 +5,7 @@ import unittest
 
 from fake_rack import BYTES_IN, NAME, RACK, STATUS, Agent, listen
 from output import DAMAGED, NEIGHBORS_HEADING, PORTS_HEADING, POWER_HEADING, UNWRITTEN
-from packets import number, octets
+from packets import counter64, number, octets
 from running import poll, poll_into, run_on_port
 
 RACK_PORTS = PORTS_HEADING + (
@@ -100,7 +100,7 @@ class Rackpoll(unittest.TestCase):
             if port % 3:
                 values[(*STATUS, port)] = number(-port)
             if port % 7 == 0:
-                values[(*BYTES_IN, port)] = number(2**64 - port, 0x46)
+                values[(*BYTES_IN, port)] = counter64(2**64 - port)
             lines.append(f'{port}\t"p{port}"\t{-port if port % 3 else "-"}\t{"-" if port % 7 else 2**64 - port}\n')
 
         self.assertTrue(poll(Agent(values), "ports") == (0, "".join(lines), ""))

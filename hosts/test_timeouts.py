@@ -2,23 +2,13 @@
 import random
 import unittest
 
-from fake_rack import BYTES_IN, BYTES_OUT, NAME, STATUS, UPTIME
-from fake_time import RATE, SILENCE, Timed, pause, steady_switch
-from output import NO_REPLY, PORTS_HEADING, SKEW_WARNING, TRAFFIC_HEADING, UPTIME_TIMED_OUT, rates_in
-from packets import Request, is_get, number, octets
+from fake_rack import Agent
+from fake_time import SILENCE, Timed, pause
+from output import NO_REPLY, SKEW_WARNING, TRAFFIC_HEADING, UPTIME_TIMED_OUT, rates_in
+from packets import Request, is_get
 from running import poll, poll_timed
+from switches import DAY, ONE_PORT, ONE_PORT_RATES, ONE_PORT_TABLE, STEADY_RATE, steady_ports
 from test_asking_for_less import Watched
-from test_traffic import DAY
-
-USUAL = TRAFFIC_HEADING + '1\t"uplink"\t0.000\t0.000\n'
-
-ONE_PORT = {
-    UPTIME: number(DAY, 0x43),
-    (*NAME, 1): octets(b"uplink"),
-    (*STATUS, 1): number(1),
-    (*BYTES_IN, 1): number(5, 0x46),
-    (*BYTES_OUT, 1): number(5, 0x46),
-}
 
 
 def ignoring(*packets):
@@ -38,7 +28,7 @@ class Lossy(Timed):
         if is_get(packet) != (self.stage % 2 == 1):
             self.stage += 1
 
-        replies = steady_switch(self.port_count, ms, DAY + ms // 10).replies(packet)
+        replies = Agent(steady_ports(self.port_count, ms, DAY + ms // 10)).replies(packet)
         fate = next(self.fates[self.stage], "answered")
         if fate == "answered":
             replies, self.held = self.held + replies, []
@@ -63,14 +53,14 @@ class Timeouts(unittest.TestCase):
                               ([1, 4], [20, 20, "get", 20, 20, "get"])]:
             with self.subTest(lost=lost):
                 device = ignoring(*lost)
-                self.assertEqual(poll(device, "traffic 1"), (1, USUAL, SKEW_WARNING))
+                self.assertEqual(poll(device, "traffic 1"), (1, ONE_PORT_RATES, SKEW_WARNING))
                 self.assertEqual(device.batches, batches)
 
     def test_a_lost_try_for_an_uptime_or_a_plain_table_gives_none(self):
         device = ignoring(2, 5)
-        self.assertEqual(poll(device, "traffic 1"), (0, USUAL, ""))
+        self.assertEqual(poll(device, "traffic 1"), (0, ONE_PORT_RATES, ""))
         self.assertEqual(device.batches, [20, "get", "get", 20, "get", "get"])
-        self.assertEqual(poll(ignoring(1), "ports"), (0, PORTS_HEADING + '1\t"uplink"\t1\t5\n', ""))
+        self.assertEqual(poll(ignoring(1), "ports"), (0, ONE_PORT_TABLE, ""))
 
     def test_one_timeout_in_each_walk_passes_at_10_seconds_and_not_at_9(self):
         for seconds, expected in (10, (0, "")), (9, (1, SKEW_WARNING)):
@@ -102,7 +92,7 @@ class Timeouts(unittest.TestCase):
                 for rate in rates if status == 0 else []:
                     # A long span leaves a 32-bit counter with no rate.
                     if (version, rate) != ("v1", "ambiguous"):
-                        self.assertAlmostEqual(float(rate), RATE, delta=RATE / 10)
+                        self.assertAlmostEqual(float(rate), STEADY_RATE, delta=STEADY_RATE / 10)
 
             with self.subTest("the rule", seed=seed):
                 earlier, _, later, _ = device.timeouts
