@@ -12,7 +12,8 @@ SILENCE = pause(0xFFFF)
 
 
 class Timed:
-    """A device with `replies_at(ms, packet)`. Each answer has to have the awaited reply, or use up the try."""
+    """A device for `poll_timed`, which has `replies_at(ms, packet)`. Each answer has to have the awaited
+    reply, or use up the try."""
 
     def replies(self, packet):
         return self.replies_at(int.from_bytes(packet[:8], sys.byteorder), packet[8:])

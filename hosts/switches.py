@@ -33,7 +33,8 @@ ONE_PORT_TABLE = PORTS_HEADING + '1\t"uplink"\t1\t5\n'
 ONE_PORT_RATES = TRAFFIC_HEADING + '1\t"uplink"\t0.000\t0.000\n'
 
 # The second port only has 32-bit counters, so it has no rates over v2c.
-TWO_PORTS = switch([b"uplink", b"nas"], bytes_in=[5], bytes_out=[5], bytes_in_32=[2**32 - 5] * 2, bytes_out_32=[2**32 - 5] * 2)
+TWO_PORTS = switch([b"uplink", b"nas"], bytes_in=[5], bytes_out=[5],
+                   bytes_in_32=[2**32 - 5] * 2, bytes_out_32=[2**32 - 5] * 2)
 TWO_PORTS_RATES = ONE_PORT_RATES + '2\t"nas"\tmissing\tmissing\n'
 
 

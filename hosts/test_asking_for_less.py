@@ -2,26 +2,12 @@
 import time
 import unittest
 
-from fake_rack import BYTES_IN, NAME, STATUS, Agent, listen
+from devices import Watched
+from fake_rack import BYTES_IN, NAME, STATUS, listen
 from output import CONNECTION_REFUSED, NO_REPLY, PORTS_HEADING, SKEW_WARNING, UPTIME_TIMED_OUT
-from packets import GET, TOO_BIG, Request
+from packets import TOO_BIG, Request
 from running import poll, run_on_port
 from switches import TWO_PORTS, TWO_PORTS_RATES, many_ports, many_ports_table
-
-
-class Watched(Agent):
-    """Notes each request's identifiers and its batch, which is 1 for a get-next and "get" for a get.
-    It doesn't answer if `ignores` is true of the batches so far."""
-
-    def __init__(self, values, ignores=lambda batches: False):
-        super().__init__(values)
-        self.ignores, self.batches, self.asked = ignores, [], []
-
-    def replies(self, packet):
-        request = Request(packet)
-        self.batches.append("get" if request.kind == GET else request.batch)
-        self.asked.append(request.names)
-        return [] if self.ignores(self.batches) else super().replies(packet)
 
 
 class AskingForLess(unittest.TestCase):
@@ -44,7 +30,7 @@ class AskingForLess(unittest.TestCase):
     def test_it_gives_up_when_there_is_nothing_smaller(self):
         device = Watched(many_ports(12), lambda batches: True)
         self.assertEqual(poll(device, "ports", "v1"), (1, PORTS_HEADING, NO_REPLY))
-        self.assertEqual(device.asked, [[NAME, STATUS, BYTES_IN]] * 3 + [[NAME]])
+        self.assertEqual([request.names for request in device.requests], [[NAME, STATUS, BYTES_IN]] * 3 + [[NAME]])
 
     def test_after_an_answer_even_too_big_the_next_request_gets_three_tries(self):
         class Fussy(Watched):

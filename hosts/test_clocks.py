@@ -2,14 +2,13 @@
 import random
 import unittest
 
+from devices import Changing, Watched, with_changes
 from fake_rack import BYTES_IN, UPTIME, Agent
 from fake_time import Timed, pause
 from output import CLOCKS_DISAGREE, rates_in
 from packets import counter64, is_get, time_ticks
 from running import poll, poll_timed
 from switches import DAY, HOUR, ONE_PORT, ONE_PORT_RATES, STEADY_RATE, steady_ports
-from test_asking_for_less import Watched
-from test_traffic import Changing
 
 NO_RATES = (1, "", CLOCKS_DISAGREE)
 
@@ -37,8 +36,8 @@ class Jumping(Timed):
 
 class Clocks(unittest.TestCase):
     def test_a_missed_hour_makes_no_spike(self):
-        later = {**up_for(DAY + HOUR), (*BYTES_IN, 1): counter64(3600 * 10**6)}
-        self.assertEqual(poll(Changing(Agent(ONE_PORT), Agent(later)), "traffic 1"), NO_RATES)
+        device = with_changes(ONE_PORT, {UPTIME: time_ticks(DAY + HOUR), (*BYTES_IN, 1): counter64(3600 * 10**6)})
+        self.assertEqual(poll(device, "traffic 1"), NO_RATES)
 
     def test_a_missed_hour_hides_no_restart(self):
         self.assertEqual(poll(going_from(6_000, 180_000), "traffic 1"), NO_RATES)
@@ -49,7 +48,8 @@ class Clocks(unittest.TestCase):
 
     def test_a_gain_that_fits_gives_rates_and_a_fall_is_a_restart(self):
         self.assertEqual(poll(going_from(DAY, DAY + 300), "traffic 1"), (0, ONE_PORT_RATES, ""))
-        self.assertEqual(poll(going_from(DAY, DAY - 100), "traffic 1"), (0, ONE_PORT_RATES.replace("0.000", "restarted"), ""))
+        restarted = ONE_PORT_RATES.replace("0.000", "restarted")
+        self.assertEqual(poll(going_from(DAY, DAY - 100), "traffic 1"), (0, restarted, ""))
 
     def test_a_gain_of_exactly_the_margin_fits(self):
         # The span is rounded up to 10.1 seconds, so the most is 10.1 + 1.01 + 2.

@@ -4,6 +4,7 @@ import os
 import unittest
 from concurrent.futures import ThreadPoolExecutor
 
+from devices import Watched
 from fake_rack import NEIGHBOR, Agent
 from output import NEIGHBORS_HEADING, UNWRITTEN
 from packets import is_request, octets
@@ -13,25 +14,11 @@ from switches import ONE_PORT, ONE_PORT_TABLE, many_ports
 ODD_NEIGHBOR = {(*NEIGHBOR, 1, 4, 10, 0, 0, 1): octets(bytes(6))}
 
 
-class Strict(Agent):
-    """Keeps each packet that isn't a request."""
-
-    def __init__(self, values):
-        super().__init__(values)
-        self.others = []
-
-    def replies(self, packet):
-        if is_request(packet):
-            return super().replies(packet)
-        self.others.append(packet)
-        return []
-
-
 def poll_closed(values, table, closings, buffering=None):
     """Returns rackpoll's exit status, output and errors, and all that the device got besides requests."""
-    device, stdbuf = Strict(values), ["stdbuf", f"-o{buffering}"] if buffering else []
+    device, stdbuf = Watched(values), ["stdbuf", f"-o{buffering}"] if buffering else []
     result = poll(device, table, program=["sh", "-c", f'exec "$@" {closings}', "sh", *stdbuf, "tmp/rackpoll"])
-    return (*result, device.others)
+    return (*result, [packet for packet in device.packets if not is_request(packet)])
 
 
 class ClosedStreams(unittest.TestCase):

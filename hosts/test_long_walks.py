@@ -2,7 +2,8 @@
 import random
 import unittest
 
-from fake_rack import CHECK, NEIGHBOR, UPTIME, Agent
+from devices import Watched
+from fake_rack import CHECK, NEIGHBOR, UPTIME
 from fake_time import SILENCE, Timed, pause
 from output import NEIGHBORS_HEADING, NO_REPLY, TOO_LONG
 from packets import (GENERAL_ERROR, GET, NO_SUCH_INSTANCE, TOO_BIG, V1, V2C, Request, binding, counter32, counter64,
@@ -11,16 +12,8 @@ from running import poll, poll_timed
 from switches import DAY
 
 
-class Counting(Agent):
-    requests = 0
-
-    def replies(self, packet):
-        self.requests += 1
-        return super().replies(packet)
-
-
 def neighbors(count):
-    return Counting({(*NEIGHBOR, 1, 10, 0, *divmod(row, 256)): octets(b"") for row in range(count)})
+    return Watched({(*NEIGHBOR, 1, 10, 0, *divmod(row, 256)): octets(b"") for row in range(count)})
 
 
 def neighbors_table(count):
@@ -67,14 +60,14 @@ class LongWalks(unittest.TestCase):
     def test_a_walk_that_ends_on_its_last_reply_is_complete(self):
         device = neighbors(9_999)
         status, output, errors = poll(device, "neighbors", "v1")
-        self.assertEqual((status, errors, device.requests), (0, "", 10_000))
+        self.assertEqual((status, errors, len(device.requests)), (0, "", 10_000))
         self.assertTrue(output == neighbors_table(9_999))
 
     def test_a_walk_that_goes_on_is_stopped(self):
         # To a rackpoll that stops, these never end. One that doesn't fails the test, and doesn't hang it.
         device = neighbors(20_000)
         status, output, errors = poll(device, "neighbors", "v1")
-        self.assertEqual((status, errors, device.requests), (1, TOO_LONG, 10_000))
+        self.assertEqual((status, errors, len(device.requests)), (1, TOO_LONG, 10_000))
         self.assertTrue(output == neighbors_table(10_000))
 
     def test_every_endless_table_stops_after_10_000_answers(self):

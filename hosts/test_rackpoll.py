@@ -3,6 +3,7 @@ import os
 import socket
 import unittest
 
+from devices import Stuck
 from fake_rack import BYTES_IN, NAME, RACK, STATUS, Agent, listen
 from output import DAMAGED, NEIGHBORS_HEADING, PORTS_HEADING, POWER_HEADING, UNWRITTEN
 from packets import counter64, number, octets
@@ -62,13 +63,9 @@ class Rackpoll(unittest.TestCase):
         self.assertEqual(poll(Noisy(RACK), "ports"), (0, RACK_PORTS, DAMAGED))
 
     def test_a_device_that_is_stuck(self):
-        class Stuck(Agent):
-            def after(self, name, is_v1):
-                return name if name == (*STATUS, 2) else super().after(name, is_v1)
-
         rows = '1\t"uplink"\t1\t18446744073709551615\n2\t"nas"\t2\t-\n10\t"camera"\t?\t9007199254740993\n'
         error = "column 1 failed to advance at 1.3.6.1.2.1.2.2.1.8.2\n"
-        self.assertEqual(poll(Stuck(RACK), "ports"), (1, PORTS_HEADING + rows, error))
+        self.assertEqual(poll(Stuck(RACK, (*STATUS, 2)), "ports"), (1, PORTS_HEADING + rows, error))
 
     def test_a_device_that_never_answers(self):
         status, output, errors = poll(Agent(RACK), "ports", community="wrong")

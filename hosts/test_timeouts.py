@@ -2,13 +2,13 @@
 import random
 import unittest
 
+from devices import Watched
 from fake_rack import Agent
 from fake_time import SILENCE, Timed, pause
 from output import NO_REPLY, SKEW_WARNING, TRAFFIC_HEADING, UPTIME_TIMED_OUT, rates_in
 from packets import Request, is_get
 from running import poll, poll_timed
 from switches import DAY, ONE_PORT, ONE_PORT_RATES, ONE_PORT_TABLE, STEADY_RATE, steady_ports
-from test_asking_for_less import Watched
 
 
 def ignoring(*packets):

@@ -3,28 +3,14 @@ import os
 import time
 import unittest
 
+from devices import Changing, Stuck, Watched, with_changes
 from fake_rack import BYTES_IN, BYTES_IN_32, BYTES_OUT, BYTES_OUT_32, NAME, UPTIME, Agent
 from output import NO_UPTIME, TRAFFIC_HEADING, UNWRITTEN
 from packets import GENERAL_ERROR, V1, Request, binding, counter32, counter64, is_get, number, octets, time_ticks
 from running import poll, poll_into
 from switches import DAY, TWO_PORTS, TWO_PORTS_RATES
 
-
-class Changing:
-    """A device that's one agent until its uptime has been asked for, and another from then on."""
-
-    def __init__(self, earlier, later):
-        self.agent, self.later = earlier, later
-
-    def replies(self, packet):
-        replies = self.agent.replies(packet)
-        if is_get(packet):
-            self.agent = self.later
-        return replies
-
-
-def switch_with(changes):
-    return Changing(Agent(TWO_PORTS), Agent({**TWO_PORTS, **changes}))
+RESTARTED = TRAFFIC_HEADING + '1\t"uplink"\trestarted\trestarted\n2\t"nas"\trestarted\trestarted\n'
 
 
 class Traffic(unittest.TestCase):
@@ -48,28 +34,24 @@ class Traffic(unittest.TestCase):
             ("v1", 150 * 10**6, {(*BYTES_IN_32, 1): counter32(3 * 10**8 - 5), (*BYTES_OUT_32, 1): counter32(3 * 10**9)}),
         ]:
             began = time.monotonic()
-            status, output, errors = poll(switch_with(changes), "traffic 2", version)
+            status, output, errors = poll(with_changes(TWO_PORTS, changes), "traffic 2", version)
             elapsed = time.monotonic() - began
             port, name, rate_in, rate_out = output.splitlines()[1].split("\t")
             self.assertEqual((status, errors, port, name, rate_out), (0, "", "1", '"uplink"', "reset"))
             self.assertTrue(2 * ceiling / elapsed <= float(rate_in) <= ceiling, rate_in)
 
     def test_a_restart_or_a_new_name_gives_no_rate(self):
-        restarted = TRAFFIC_HEADING + '1\t"uplink"\trestarted\trestarted\n2\t"nas"\trestarted\trestarted\n'
-        self.assertEqual(poll(switch_with({UPTIME: time_ticks(DAY - 1)}), "traffic 1"), (0, restarted, ""))
+        self.assertEqual(poll(with_changes(TWO_PORTS, {UPTIME: time_ticks(DAY - 1)}), "traffic 1"), (0, RESTARTED, ""))
         renamed = TRAFFIC_HEADING + '1\t"uplink"\t0.000\t0.000\n2\t"tv"\treplaced\treplaced\n'
-        self.assertEqual(poll(switch_with({(*NAME, 2): octets(b"tv")}), "traffic 1", "v1"), (0, renamed, ""))
+        self.assertEqual(poll(with_changes(TWO_PORTS, {(*NAME, 2): octets(b"tv")}), "traffic 1", "v1"), (0, renamed, ""))
 
     def test_either_walk_failing_is_an_error(self):
-        class Stuck(Agent):
-            def after(self, name, is_v1):
-                return name if name == (*NAME, 1) else super().after(name, is_v1)
-
+        stuck = Stuck(TWO_PORTS, (*NAME, 1))
         error = "column 0 failed to advance at 1.3.6.1.2.1.2.2.1.2.1\n"
         rows = TRAFFIC_HEADING + '1\t"uplink"\t0.000\t0.000\n'
-        self.assertEqual(poll(Changing(Agent(TWO_PORTS), Stuck(TWO_PORTS)), "traffic 1"), (1, rows, error))
+        self.assertEqual(poll(Changing(Agent(TWO_PORTS), stuck), "traffic 1"), (1, rows, error))
         rows += '2\t"nas"\tunread\tunread\n'
-        self.assertEqual(poll(Changing(Stuck(TWO_PORTS), Agent(TWO_PORTS)), "traffic 1"), (1, rows, error))
+        self.assertEqual(poll(Changing(stuck, Agent(TWO_PORTS)), "traffic 1"), (1, rows, error))
 
     def test_no_table_is_printed_without_both_uptimes(self):
         without = {name: value for name, value in TWO_PORTS.items() if name != UPTIME}
@@ -77,18 +59,17 @@ class Traffic(unittest.TestCase):
             self.assertEqual(poll(Agent(without), "traffic 1", version), (1, "", NO_UPTIME))
         self.assertEqual(poll(Changing(Agent(TWO_PORTS), Agent(without)), "traffic 1"), (1, "", NO_UPTIME))
 
-        class Silent(Agent):
-            def replies(self, packet):
-                return [] if is_get(packet) else super().replies(packet)
-
-        status, output, errors = poll(Silent(TWO_PORTS), "traffic 1")
+        silent = Watched(TWO_PORTS, lambda batches: batches[-1] == "get")
+        status, output, errors = poll(silent, "traffic 1")
         self.assertEqual((status, output, errors.split(":")[0]), (1, "", "the uptime couldn't be read"))
 
     def test_nothing_else_is_taken_for_an_uptime(self):
         ticks = TWO_PORTS[UPTIME]
         good = binding(UPTIME, ticks)
-        for bindings, status in [([], 0), ([good, good], 0), ([good], GENERAL_ERROR), ([binding(UPTIME, number(DAY, 0x42))], 0),
-                                 ([binding(UPTIME[:-1], ticks)], 0), ([binding((*UPTIME[:-1], 1), ticks)], 0)]:
+        for bindings, status in [
+            ([], 0), ([good, good], 0), ([good], GENERAL_ERROR), ([binding(UPTIME, number(DAY, 0x42))], 0),
+            ([binding(UPTIME[:-1], ticks)], 0), ([binding((*UPTIME[:-1], 1), ticks)], 0),
+        ]:
             class Odd(Agent):
                 def replies(self, packet):
                     return [Request(packet).reply(bindings, status)] if is_get(packet) else super().replies(packet)
@@ -106,7 +87,7 @@ class Traffic(unittest.TestCase):
                 return self.sent
 
         device = Echoing(Agent(TWO_PORTS), Agent({**TWO_PORTS, UPTIME: time_ticks(50)}))
-        self.assertEqual(poll(device, "traffic 1"), (0, TWO_PORTS_RATES.replace("0.000", "restarted").replace("missing", "restarted"), ""))
+        self.assertEqual(poll(device, "traffic 1"), (0, RESTARTED, ""))
 
     def test_rates_that_cannot_be_written_are_an_error(self):
         with open(os.devnull) as read_only:
