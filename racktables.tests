@@ -1,5 +1,6 @@
 import ./src/failure { Offender }
 import ./src/helpers { Response, end_of_view_at, number_at }
+import ./src/key { KeyField }
 import ./src/oid { Oid }
 import ./src/scan { Cell }
 
@@ -232,6 +233,20 @@ test "a walk that couldn't work isn't started" {
     ..pair,
     key: [each(:implied_string, :implied_oid), :number],
   }) fails :implied_not_last(0)
+}
+
+fn setup_message(key: List<KeyField>, columns: List<Oid>) -> Text {
+  _ = Walk.new(settings(0), Layout { key, columns }) catch error { return error.message() }
+  panic("the walk was started")
+}
+
+test "a walk that's wrong in several ways is refused for the first" {
+  misplaced: List<KeyField> = [:implied_string, :number]
+  expect setup_message([], []) == "the layout has no key fields"
+  expect setup_message(misplaced, []) == "the layout has no columns"
+  expect setup_message(misplaced, [[1, 3], [1, 40]]) == "key field 0 is implied, but isn't the last"
+  expect setup_message([:number], [[1, 3], [1, 40]]) == "column 1 isn't a valid identifier"
+  expect setup_message([:number], [[1, 3]]) == "the batch size has to be at least 1"
 }
 
 test "a reply that would be too big shrinks the batch, then the columns, and then fails" {

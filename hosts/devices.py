@@ -26,6 +26,18 @@ class Watched(Agent):
         return super().replies(packet)
 
 
+class Refusing(Watched):
+    """Answers each of a walk's requests with this error status, and blames no column."""
+
+    def __init__(self, values, status):
+        super().__init__(values)
+        self.status = status
+
+    def replies(self, packet):
+        replies = super().replies(packet)
+        return replies if is_get(packet) else [Request(packet).reply([], self.status)]
+
+
 class Stuck(Agent):
     """Says that what follows one identifier is that identifier again."""
 

@@ -34,8 +34,8 @@ def poll_timed(device, table, version="v2c"):
     return poll(device, table, version, program=["tmp/rackpoll_fake_time"])
 
 
-def run_on_port(port):
+def run_on_port(port, version="v2c"):
     """Returns rackpoll's exit status, output and errors, with no device to answer it."""
-    command = ["tmp/rackpoll", "127.0.0.1", str(port), "v2c", "public", "ports"]
+    command = ["tmp/rackpoll", "127.0.0.1", str(port), version, "public", "ports"]
     process = subprocess.run(command, capture_output=True, text=True)
     return process.returncode, process.stdout, process.stderr

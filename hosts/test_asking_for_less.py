@@ -2,12 +2,12 @@
 import time
 import unittest
 
-from devices import Watched
+from devices import Refusing, Watched
 from fake_rack import BYTES_IN, NAME, STATUS, listen
-from output import CONNECTION_REFUSED, NO_REPLY, PORTS_HEADING, SKEW_WARNING, UPTIME_TIMED_OUT
-from packets import TOO_BIG, Request
+from output import CONNECTION_REFUSED, NOTHING_FITS, NO_REPLY, PORTS_HEADING, SKEW_WARNING, UPTIME_TIMED_OUT
+from packets import GET_BULK, GET_NEXT, TOO_BIG, Request
 from running import poll, run_on_port
-from switches import TWO_PORTS, TWO_PORTS_RATES, many_ports, many_ports_table
+from switches import ONE_PORT, TWO_PORTS, TWO_PORTS_RATES, many_ports, many_ports_table
 
 
 class AskingForLess(unittest.TestCase):
@@ -50,6 +50,19 @@ class AskingForLess(unittest.TestCase):
             result = run_on_port(listener.getsockname()[1])
         self.assertEqual(result, (1, PORTS_HEADING, CONNECTION_REFUSED))
         self.assertLess(time.monotonic() - began, 3)
+
+    def test_a_send_that_fails_is_the_last_even_if_the_next_would_be_answered(self):
+        device = Watched(ONE_PORT)
+        result = poll(device, "ports", program=["tmp/rackpoll_refused_send"])
+        self.assertEqual(result, (1, PORTS_HEADING, CONNECTION_REFUSED))
+        self.assertEqual(device.packets, [])
+
+    def test_a_device_that_finds_every_request_too_big(self):
+        device = Refusing(ONE_PORT, TOO_BIG)
+        self.assertEqual(poll(device, "ports"), (1, PORTS_HEADING, NOTHING_FITS))
+        self.assertEqual(device.batches, [20, 10, 5, 2, 1, 1])
+        self.assertEqual([request.kind for request in device.requests], [GET_BULK] * 4 + [GET_NEXT] * 2)
+        self.assertEqual([request.names for request in device.requests], [[NAME, STATUS, BYTES_IN]] * 5 + [[NAME]])
 
     def test_each_walk_starts_at_20_and_an_uptime_just_gets_three_tries(self):
         device = Watched(TWO_PORTS, lambda batches: len(batches) in (1, 2, 3, 5, 6))

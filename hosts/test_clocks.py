@@ -2,11 +2,11 @@
 import random
 import unittest
 
-from devices import Changing, Watched, with_changes
+from devices import Changing, Refusing, Watched, with_changes
 from fake_rack import BYTES_IN, UPTIME, Agent
 from fake_time import Timed, pause
 from output import CLOCKS_DISAGREE, rates_in
-from packets import counter64, is_get, time_ticks
+from packets import GENERAL_ERROR, counter64, is_get, time_ticks
 from running import poll, poll_timed
 from switches import DAY, HOUR, ONE_PORT, ONE_PORT_RATES, STEADY_RATE, steady_ports
 
@@ -45,6 +45,11 @@ class Clocks(unittest.TestCase):
     def test_there_is_then_no_warning_about_timeouts(self):
         later = Watched(up_for(DAY + HOUR), lambda batches: len(batches) == 1)
         self.assertEqual(poll(Changing(Agent(ONE_PORT), later), "traffic 1"), NO_RATES)
+
+    def test_the_clocks_are_compared_even_after_a_walk_that_failed(self):
+        device = Changing(Agent(ONE_PORT), Refusing(up_for(DAY + HOUR), GENERAL_ERROR))
+        refusal = "the device refused the request, with error status 5\n"
+        self.assertEqual(poll(device, "traffic 1"), (1, "", refusal + CLOCKS_DISAGREE))
 
     def test_a_gain_that_fits_gives_rates_and_a_fall_is_a_restart(self):
         self.assertEqual(poll(going_from(DAY, DAY + 300), "traffic 1"), (0, ONE_PORT_RATES, ""))

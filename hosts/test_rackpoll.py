@@ -3,11 +3,12 @@ import os
 import socket
 import unittest
 
-from devices import Stuck
+from devices import Stuck, Watched
 from fake_rack import BYTES_IN, NAME, RACK, STATUS, Agent, listen
-from output import DAMAGED, NEIGHBORS_HEADING, PORTS_HEADING, POWER_HEADING, UNWRITTEN
+from output import DAMAGED, NEIGHBORS_HEADING, PORTS_HEADING, POWER_HEADING, UNWRITTEN, USAGE
 from packets import counter64, number, octets
 from running import poll, poll_into, run_on_port
+from switches import ONE_PORT
 
 RACK_PORTS = PORTS_HEADING + (
     '1\t"uplink"\t1\t18446744073709551615\n'
@@ -40,6 +41,11 @@ class Rackpoll(unittest.TestCase):
         for table, output in expected.items():
             for version in "v1", "v2c":
                 self.assertEqual(poll(Agent(RACK), table, version), (0, output, ""))
+
+    def test_a_column_or_a_table_that_the_device_lacks_is_no_error(self):
+        self.assertEqual(poll(Agent(ONE_PORT), "ports", "v1"), (0, PORTS_HEADING + '1\t"uplink"\t1\t-\n', ""))
+        for version in "v1", "v2c":
+            self.assertEqual(poll(Agent(ONE_PORT), "power", version), (0, POWER_HEADING, ""))
 
     def test_a_network_that_loses_and_repeats_packets(self):
         class Flaky(Agent):
@@ -77,6 +83,14 @@ class Rackpoll(unittest.TestCase):
         self.assertEqual(len(poll(agent, "ports")[1]), 4097)
         with open(os.devnull) as read_only:
             self.assertEqual(poll_into(read_only, agent, "ports"), (1, UNWRITTEN))
+
+    def test_an_unknown_version_or_table_gets_just_the_usage(self):
+        for version, table in ("v3", "ports"), ("v2c", "port"):
+            device = Watched(ONE_PORT)
+            self.assertEqual(poll(device, table, version), (2, "", USAGE))
+            self.assertEqual(device.packets, [])
+
+        self.assertEqual(run_on_port(0, "v3"), (2, "", USAGE))
 
     def test_a_port_that_is_too_large_is_not_taken_for_another(self):
         with listen(0, timeout=0.05) as listener:

@@ -5,10 +5,10 @@ import unittest
 
 from devices import Changing, Stuck, Watched, with_changes
 from fake_rack import BYTES_IN, BYTES_IN_32, BYTES_OUT, BYTES_OUT_32, NAME, UPTIME, Agent
-from output import NO_UPTIME, TRAFFIC_HEADING, UNWRITTEN
+from output import DAMAGED, NO_UPTIME, TRAFFIC_HEADING, UNWRITTEN
 from packets import GENERAL_ERROR, V1, Request, binding, counter32, counter64, is_get, number, octets, time_ticks
 from running import poll, poll_into
-from switches import DAY, TWO_PORTS, TWO_PORTS_RATES
+from switches import DAY, ONE_PORT, ONE_PORT_RATES, TWO_PORTS, TWO_PORTS_RATES
 
 RESTARTED = TRAFFIC_HEADING + '1\t"uplink"\trestarted\trestarted\n2\t"nas"\trestarted\trestarted\n'
 
@@ -75,6 +75,16 @@ class Traffic(unittest.TestCase):
                     return [Request(packet).reply(bindings, status)] if is_get(packet) else super().replies(packet)
 
             self.assertEqual(poll(Odd(TWO_PORTS), "traffic 1"), (1, "", NO_UPTIME))
+
+    def test_a_damaged_uptime_is_reported_and_passed_over(self):
+        class Noisy(Watched):
+            def replies(self, packet):
+                [reply] = super().replies(packet)
+                return [reply[:-1], reply] if is_get(packet) else [reply]
+
+        device = Noisy(ONE_PORT)
+        self.assertEqual(poll(device, "traffic 1"), (0, ONE_PORT_RATES, 2 * DAMAGED))
+        self.assertEqual(device.batches, [20, "get", 20, "get"])
 
     def test_a_repeated_or_foreign_uptime_does_not_hide_a_restart(self):
         class Echoing(Changing):

@@ -36,3 +36,14 @@ test "a request that a device would misread is refused" {
   expect encoded(:v1, 1, bulk(0, 10), [[1, 3]]) fails :bulk_needs_v2c
   expect encoded(:v2c, 1, each(bulk(-1, 1), bulk(1, -1)), [[1, 3]]) fails :negative_count
 }
+
+fn negative_bulk_message(version: Version, oids: [Oid]) -> Text {
+  _ = encoded(version, 1, bulk(0, -1), oids) catch error { return error.message() }
+  panic("the request was encoded")
+}
+
+test "a request that's wrong in several ways is refused for the first" {
+  expect negative_bulk_message(:v1, [[1, 3], [1, 40]]) == "the identifier at position 1 isn't valid"
+  expect negative_bulk_message(:v1, [[1, 3]]) == "SNMP v1 has no bulk requests"
+  expect negative_bulk_message(:v2c, [[1, 3]]) == "a bulk request's counts can't be negative"
+}

@@ -21,6 +21,7 @@ tmp/long_test
 
 compile rackpoll
 compile rackpoll_fake_time
+compile rackpoll_refused_send
 
 # These tests mostly wait for rackpoll's timeouts, so their files run side by side.
 runs=
