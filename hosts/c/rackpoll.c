@@ -14,7 +14,14 @@
 #include <unistd.h>
 #include "racktables.h"
 
-enum { BATCH_SIZE = 20, TRIES = 3, TIMEOUT_MS = 1000, MAX_WAIT_SECONDS = 3600, MAX_REPLIES = 10000 };
+enum {
+  BATCH_SIZE = 20,
+  TIMEOUT_MS = 1000,       // For each try.
+  TRIES = 3,
+  TRIES_WHEN_SMALLER = 1,  // For the request that follows asking for less.
+  MAX_REPLIES = 10000,     // For each walk, so that no device can keep one going forever.
+  MAX_WAIT_SECONDS = 3600,
+};
 
 // These make lists that the library reads in place, so their capacity is 0.
 #define LIST(type, ...) {(type[]){__VA_ARGS__}, sizeof((type[]){__VA_ARGS__}) / sizeof(type), 0}
@@ -142,14 +149,15 @@ typedef enum { ANSWERED, TIMED_OUT, SOCKET_FAILED } Outcome;
 
 typedef struct {
   Outcome outcome;
+  int error;     // Unless it was answered, why not, as a value of errno.
   int timeouts;  // How many tries timed out, even if a late reply then came.
 } Exchange;
 
-// Sends a request until a reply is accepted, at most `tries` times. Sets errno if none is.
+// Sends a request until a reply is accepted, at most `tries` times.
 static Exchange exchange(int device, racktables_U8List request, int tries, Accepts *accepts, void *reader) {
   static uint8_t packet[65536];
   for (int try = 0; try < tries; try++) {
-    if (send(device, request.data, request.size, 0) < 0) return (Exchange){SOCKET_FAILED, try};
+    if (send(device, request.data, request.size, 0) < 0) return (Exchange){SOCKET_FAILED, errno, try};
 
     // Stray packets don't extend the wait.
     int64_t deadline = now_ms() + TIMEOUT_MS, left;
@@ -157,13 +165,12 @@ static Exchange exchange(int device, racktables_U8List request, int tries, Accep
       int ready = poll(&(struct pollfd){.fd = device, .events = POLLIN}, 1, (int)left);
       if (ready == 0) break;
       ssize_t size = ready < 0 ? -1 : recv(device, packet, sizeof packet, 0);
-      if (size < 0) return (Exchange){SOCKET_FAILED, try};
-      if (accepts(reader, (racktables_Bytes){packet, (size_t)size})) return (Exchange){ANSWERED, try};
+      if (size < 0) return (Exchange){SOCKET_FAILED, errno, try};
+      if (accepts(reader, (racktables_Bytes){packet, (size_t)size})) return (Exchange){ANSWERED, 0, try};
     }
   }
 
-  errno = ETIMEDOUT;
-  return (Exchange){TIMED_OUT, tries};
+  return (Exchange){TIMED_OUT, ETIMEDOUT, tries};
 }
 
 static bool walk_accepts(void *walk, racktables_Bytes packet) {
@@ -172,65 +179,65 @@ static bool walk_accepts(void *walk, racktables_Bytes packet) {
   return receipt.kind == racktables_Receipt_accepted;
 }
 
-// A walk, and a count of what has happened to its requests.
-typedef struct {
-  racktables_Walk walk;
-  int replies, timeouts;
-} CountedWalk;
-
-// Sends one of a walk's requests, and asks for less if it isn't answered. Returns how many tries
-// the next request gets, or else says why there can't be one and returns 0.
-static int try_request(int device, racktables_U8List request, int tries, CountedWalk *counted) {
-  if (counted->replies >= MAX_REPLIES) {
-    fputs("the walk is too long\n", stderr);
-    return 0;
-  }
-
-  Exchange sent = exchange(device, request, tries, walk_accepts, &counted->walk);
-  counted->timeouts += sent.timeouts;
-  if (sent.outcome == ANSWERED) {
-    counted->replies++;
-    return TRIES;
-  }
-
-  int problem = errno;  // A call to the library may change it.
-  if (sent.outcome == TIMED_OUT && racktables_Walk_ask_for_less(&counted->walk)) return 1;
-  fprintf(stderr, "no reply: %s\n", strerror(problem));
-  return 0;
-}
-
-// Walks as far as the device and MAX_REPLIES allow. Returns false, and makes no walk, if it can't
-// be started.
-static bool run(int device, const racktables_Settings *settings, const racktables_Layout *layout, CountedWalk *counted) {
+// Returns false, and says why, if the walk can't be started.
+static bool start_walk(const racktables_Settings *settings, const racktables_Layout *layout, racktables_Walk *walk) {
   racktables_WalkOrSetupError made = racktables_Walk_new(settings, layout);
   if (made.kind == racktables_WalkOrSetupError_failed) {
     put(stderr, racktables_SetupError_message(&made.failed), '\n');
     return false;
   }
 
-  *counted = (CountedWalk){.walk = made.ok};
-  for (int tries = TRIES; tries > 0;) {
-    racktables_Step step = racktables_Walk_next_request(&counted->walk, next_id());
-    tries = step.kind == racktables_Step_send ? try_request(device, step.send, tries, counted) : 0;
-    if (step.kind == racktables_Step_failed) put(stderr, racktables_WalkError_message(&step.failed), '\n');
-    if (step.kind == racktables_Step_used_id) fputs("the walk has used every request id\n", stderr);
-    racktables_drop_Step(&step);
-  }
-
+  *walk = made.ok;
   return true;
+}
+
+// Says why a walk stops at this step, unless it's complete. Only MAX_REPLIES stops one that still
+// has a request to send.
+static void report_stop(const racktables_Step *step) {
+  if (step->kind == racktables_Step_send) fputs("the walk is too long\n", stderr);
+  if (step->kind == racktables_Step_failed) put(stderr, racktables_WalkError_message(&step->failed), '\n');
+  if (step->kind == racktables_Step_used_id) fputs("the walk has used every request id\n", stderr);
+}
+
+// Walks as far as the device and MAX_REPLIES allow. Returns how many tries timed out.
+static int walk_to_end(int device, racktables_Walk *walk) {
+  int replies = 0, timeouts = 0, tries = TRIES;
+  for (;;) {
+    racktables_Step step = racktables_Walk_next_request(walk, next_id());
+    if (step.kind != racktables_Step_send || replies >= MAX_REPLIES) {
+      report_stop(&step);
+      racktables_drop_Step(&step);
+      return timeouts;
+    }
+
+    Exchange sent = exchange(device, step.send, tries, walk_accepts, walk);
+    racktables_drop_Step(&step);
+    timeouts += sent.timeouts;
+
+    if (sent.outcome == ANSWERED) {
+      replies++;
+      tries = TRIES;
+    } else if (sent.outcome == TIMED_OUT && racktables_Walk_ask_for_less(walk)) {
+      tries = TRIES_WHEN_SMALLER;
+    } else {
+      fprintf(stderr, "no reply: %s\n", strerror(sent.error));
+      return timeouts;
+    }
+  }
 }
 
 // Returns true if the table is complete.
 static bool show_table(int device, const racktables_Settings *settings, const Known *known) {
-  CountedWalk counted;
-  if (!run(device, settings, &known->layout, &counted)) return false;
+  racktables_Walk walk;
+  if (!start_walk(settings, &known->layout, &walk)) return false;
+  walk_to_end(device, &walk);
 
-  racktables_Table table = racktables_Walk_table(&counted.walk);
+  racktables_Table table = racktables_Walk_table(&walk);
   puts(known->heading);
   print_table(&table, known->format);
   bool is_complete = table.is_complete;
   racktables_drop_Table(&table);
-  racktables_drop_Walk(&counted.walk);
+  racktables_drop_Walk(&walk);
   return is_complete;
 }
 
@@ -279,9 +286,9 @@ static const char *read_uptime(int device, const racktables_Settings *settings, 
 
   racktables_U8ListOrRequestError packet = racktables_encode_request(&get.request);
   if (packet.kind == racktables_U8ListOrRequestError_failed) return "the request isn't valid";
-  const char *problem = exchange(device, packet.ok, TRIES, get_accepts, &get).outcome == ANSWERED ? NULL : strerror(errno);
+  Exchange sent = exchange(device, packet.ok, TRIES, get_accepts, &get);
   racktables_drop_U8List(&packet.ok);
-  if (problem) return problem;
+  if (sent.outcome != ANSWERED) return strerror(sent.error);
 
   bool is_found = find_ticks(&get.reply, name, uptime);
   racktables_drop_Reply(&get.reply);
@@ -289,29 +296,31 @@ static const char *read_uptime(int device, const racktables_Settings *settings, 
 }
 
 typedef struct {
-  CountedWalk counted;
+  racktables_Walk walk;
   racktables_Timing timing;
+  int timeouts;  // Just the walk's, and not the uptime's.
 } Poll;
 
 // Walks a table, and then reads the uptime. Returns false, and leaves no walk, if it has no uptime.
 static bool make_poll(int device, const racktables_Settings *settings, const racktables_Layout *layout, Poll *made) {
   made->timing.began_ms = now_ms();
-  if (!run(device, settings, layout, &made->counted)) return false;
+  if (!start_walk(settings, layout, &made->walk)) return false;
+  made->timeouts = walk_to_end(device, &made->walk);
 
   const char *problem = read_uptime(device, settings, &made->timing.uptime);
   made->timing.ended_ms = now_ms() + 1;  // It's rounded up, so that the span is never too short.
   if (problem) {
     fprintf(stderr, "the uptime couldn't be read: %s\n", problem);
-    racktables_drop_Walk(&made->counted.walk);
+    racktables_drop_Walk(&made->walk);
   }
 
   return !problem;
 }
 
 // A timeout delays the walk's readings, but not the poll's beginning, which rates are timed from.
-// Returns true if the delay could be over a tenth of the wait.
-static bool may_skew_rates(const CountedWalk *counted, unsigned seconds) {
-  return 10 * (int64_t)counted->timeouts * TIMEOUT_MS > (int64_t)seconds * 1000;
+// Returns true if one walk's delay could be over a tenth of the wait.
+static bool may_skew_rates(int timeouts, unsigned seconds) {
+  return 10 * (int64_t)timeouts * TIMEOUT_MS > (int64_t)seconds * 1000;
 }
 
 // Returns true if the uptime gained more than the span, plus a tenth of it, plus 2 seconds. That's
@@ -328,17 +337,17 @@ static bool show_traffic(int device, const racktables_Settings *settings, unsign
   if (!make_poll(device, settings, &traffic->layout, &earlier)) return false;
   for (unsigned left = seconds; left > 0;) left = sleep(left);
   if (!make_poll(device, settings, &traffic->layout, &later)) {
-    racktables_drop_Walk(&earlier.counted.walk);
+    racktables_drop_Walk(&earlier.walk);
     return false;
   }
 
   racktables_Role bytes = {.kind = racktables_Role_counter, .counter = traffic->ceiling};
   racktables_Role roles[] = {{.kind = racktables_Role_marker}, bytes, bytes};
   racktables_ComparisonOrCompareError compared = racktables_compare_polls(
-    &earlier.counted.walk, &earlier.timing, &later.counted.walk, &later.timing,
+    &earlier.walk, &earlier.timing, &later.walk, &later.timing,
     (racktables_RoleSlice){roles, sizeof roles / sizeof *roles});
-  racktables_drop_Walk(&earlier.counted.walk);
-  racktables_drop_Walk(&later.counted.walk);
+  racktables_drop_Walk(&earlier.walk);
+  racktables_drop_Walk(&later.walk);
   if (compared.kind == racktables_ComparisonOrCompareError_failed) {
     put(stderr, racktables_CompareError_message(&compared.failed), '\n');
     return false;
@@ -355,7 +364,7 @@ static bool show_traffic(int device, const racktables_Settings *settings, unsign
   bool is_complete = compared.ok.is_complete;
   racktables_drop_Comparison(&compared.ok);
 
-  if (may_skew_rates(&earlier.counted, seconds) || may_skew_rates(&later.counted, seconds)) {
+  if (may_skew_rates(earlier.timeouts, seconds) || may_skew_rates(later.timeouts, seconds)) {
     fputs("timeouts may have skewed the rates: try a longer wait\n", stderr);
     return false;
   }
