@@ -26,7 +26,6 @@ enum {
 // These make lists that the library reads in place, so their capacity is 0.
 #define LIST(type, ...) {(type[]){__VA_ARGS__}, sizeof((type[]){__VA_ARGS__}) / sizeof(type), 0}
 #define KEY(...) LIST(racktables_KeyField, __VA_ARGS__)
-#define COLUMNS(...) LIST(racktables_U32List, __VA_ARGS__)
 #define FIELD(name) {.kind = racktables_KeyField_##name}
 #define OID(...) LIST(uint32_t, __VA_ARGS__)
 
@@ -44,58 +43,85 @@ static racktables_Text format_hardware(const racktables_Value *value) {
 }
 
 typedef struct {
-  const char *name, *heading;
-  Format *format;  // This writes the values in all of its columns.
-  racktables_Layout layout;
-} Known;
+  const char *heading;
+  racktables_U32List oid;
+  racktables_Role role;  // What it is when two polls are compared.
+  Format *format;        // How its values are printed.
+} Column;
 
-static const Known known_tables[] = {
-  {"ports", "port\tname\tstatus\tbytes in", racktables_format_value, {
-    .key = KEY(FIELD(number)),
-    .columns = COLUMNS(OID(1, 3, 6, 1, 2, 1, 2, 2, 1, 2),        // ifDescr
-                       OID(1, 3, 6, 1, 2, 1, 2, 2, 1, 8),        // ifOperStatus
-                       OID(1, 3, 6, 1, 2, 1, 31, 1, 1, 1, 6)),   // ifHCInOctets
-  }},
-  {"neighbors", "port\taddress\thardware", format_hardware, {
-    .key = KEY(FIELD(number), FIELD(ipv4)),
-    .columns = COLUMNS(OID(1, 3, 6, 1, 2, 1, 4, 22, 1, 2)),      // ipNetToMediaPhysAddress
-  }},
-  {"power", "line\tvolts\twatts", racktables_format_value, {
-    .key = KEY(FIELD(number)),
-    .columns = COLUMNS(OID(1, 3, 6, 1, 2, 1, 33, 1, 4, 4, 1, 2),   // upsOutputVoltage
-                       OID(1, 3, 6, 1, 2, 1, 33, 1, 4, 4, 1, 4)),  // upsOutputPower
-  }},
-  {"checks", "check\toutput", racktables_format_value, {
-    .key = KEY(FIELD(string)),
-    .columns = COLUMNS(OID(1, 3, 6, 1, 4, 1, 8072, 1, 3, 2, 3, 1, 1)),  // nsExtendOutput1Line
-  }},
-};
+enum { MAX_COLUMNS = 3 };
 
-// A port's name, and then its bytes in and out, with the most that either can gain in a second.
+// All that rackpoll knows about a table. Any columns that it doesn't use have no heading.
 typedef struct {
-  racktables_Layout layout;
-  uint64_t ceiling;
-} Traffic;
+  const char *name, *key_heading;
+  racktables_KeyFieldList key;
+  Column columns[MAX_COLUMNS];
+} Description;
 
-static const Traffic traffic_by_version[] = {
-  [racktables_Version_v1] = {{
-    .key = KEY(FIELD(number)),
-    .columns = COLUMNS(OID(1, 3, 6, 1, 2, 1, 2, 2, 1, 2),        // ifDescr
-                       OID(1, 3, 6, 1, 2, 1, 2, 2, 1, 10),       // ifInOctets
-                       OID(1, 3, 6, 1, 2, 1, 2, 2, 1, 16)),      // ifOutOctets
-  }, 150000000},
-  [racktables_Version_v2c] = {{
-    .key = KEY(FIELD(number)),
-    .columns = COLUMNS(OID(1, 3, 6, 1, 2, 1, 2, 2, 1, 2),        // ifDescr
-                       OID(1, 3, 6, 1, 2, 1, 31, 1, 1, 1, 6),    // ifHCInOctets
-                       OID(1, 3, 6, 1, 2, 1, 31, 1, 1, 1, 10)),  // ifHCOutOctets
-  }, 50000000000},
+// A counter's ceiling is the most that it can gain in a second.
+#define COUNTER(ceiling) {.kind = racktables_Role_counter, .counter = ceiling}
+#define MARKER {.kind = racktables_Role_marker}
+#define PLAIN {.kind = racktables_Role_plain}
+
+#define IF_DESCR OID(1, 3, 6, 1, 2, 1, 2, 2, 1, 2)
+#define IF_OPER_STATUS OID(1, 3, 6, 1, 2, 1, 2, 2, 1, 8)
+#define IF_IN_OCTETS OID(1, 3, 6, 1, 2, 1, 2, 2, 1, 10)
+#define IF_OUT_OCTETS OID(1, 3, 6, 1, 2, 1, 2, 2, 1, 16)
+#define IF_HC_IN_OCTETS OID(1, 3, 6, 1, 2, 1, 31, 1, 1, 1, 6)
+#define IF_HC_OUT_OCTETS OID(1, 3, 6, 1, 2, 1, 31, 1, 1, 1, 10)
+#define IP_NET_TO_MEDIA_PHYS_ADDRESS OID(1, 3, 6, 1, 2, 1, 4, 22, 1, 2)
+#define UPS_OUTPUT_VOLTAGE OID(1, 3, 6, 1, 2, 1, 33, 1, 4, 4, 1, 2)
+#define UPS_OUTPUT_POWER OID(1, 3, 6, 1, 2, 1, 33, 1, 4, 4, 1, 4)
+#define NS_EXTEND_OUTPUT_1_LINE OID(1, 3, 6, 1, 4, 1, 8072, 1, 3, 2, 3, 1, 1)
+
+static const Description known_tables[] = {
+  {"ports", "port", KEY(FIELD(number)), {
+    {"name", IF_DESCR, PLAIN, racktables_format_value},
+    {"status", IF_OPER_STATUS, PLAIN, racktables_format_value},
+    {"bytes in", IF_HC_IN_OCTETS, PLAIN, racktables_format_value},
+  }},
+  {"neighbors", "port\taddress", KEY(FIELD(number), FIELD(ipv4)), {
+    {"hardware", IP_NET_TO_MEDIA_PHYS_ADDRESS, PLAIN, format_hardware},
+  }},
+  {"power", "line", KEY(FIELD(number)), {
+    {"volts", UPS_OUTPUT_VOLTAGE, PLAIN, racktables_format_value},
+    {"watts", UPS_OUTPUT_POWER, PLAIN, racktables_format_value},
+  }},
+  {"checks", "check", KEY(FIELD(string)), {
+    {"output", NS_EXTEND_OUTPUT_1_LINE, PLAIN, racktables_format_value},
+  }},
 };
+
+// Version 1 can't carry the 64-bit counters.
+static const Description traffic_by_version[] = {
+  [racktables_Version_v1] = {"traffic", "port", KEY(FIELD(number)), {
+    {"name", IF_DESCR, MARKER, racktables_format_value},
+    {"bytes in/s", IF_IN_OCTETS, COUNTER(150000000), racktables_format_value},
+    {"bytes out/s", IF_OUT_OCTETS, COUNTER(150000000), racktables_format_value},
+  }},
+  [racktables_Version_v2c] = {"traffic", "port", KEY(FIELD(number)), {
+    {"name", IF_DESCR, MARKER, racktables_format_value},
+    {"bytes in/s", IF_HC_IN_OCTETS, COUNTER(50000000000), racktables_format_value},
+    {"bytes out/s", IF_HC_OUT_OCTETS, COUNTER(50000000000), racktables_format_value},
+  }},
+};
+
+static size_t column_count(const Description *description) {
+  size_t count = 0;
+  while (count < MAX_COLUMNS && description->columns[count].heading) count++;
+  return count;
+}
 
 // Prints a text from the library, and frees it.
 static void put(FILE *out, racktables_Text text, char after) {
   fprintf(out, "%.*s%c", (int)text.size, text.data, after);
   racktables_drop_Text(&text);
+}
+
+static void print_heading(const Description *description) {
+  fputs(description->key_heading, stdout);
+  for (size_t c = 0; c < column_count(description); c++) printf("\t%s", description->columns[c].heading);
+  putchar('\n');
 }
 
 static void print_key(racktables_KeyPartList key) {
@@ -107,24 +133,26 @@ static void print_cell(const racktables_Cell *cell, Format *format, char after) 
   else printf("%c%c", cell->kind == racktables_Cell_missing ? '-' : '?', after);
 }
 
-static void print_table(const racktables_Table *table, Format *format) {
+static void print_table(const Description *description, const racktables_Table *table) {
+  print_heading(description);
   for (size_t r = 0; r < table->rows.size; r++) {
     const racktables_Row *row = &table->rows.data[r];
     print_key(row->key);
     for (size_t c = 0; c < row->cells.size; c++) {
-      print_cell(&row->cells.data[c], format, c + 1 < row->cells.size ? '\t' : '\n');
+      print_cell(&row->cells.data[c], description->columns[c].format, c + 1 < row->cells.size ? '\t' : '\n');
     }
   }
 }
 
-static void print_comparison(const racktables_Comparison *comparison) {
+static void print_comparison(const Description *description, const racktables_Comparison *comparison) {
+  print_heading(description);
   for (size_t r = 0; r < comparison->rows.size; r++) {
     const racktables_ComparedRow *row = &comparison->rows.data[r];
     print_key(row->key);
     for (size_t c = 0; c < row->cells.size; c++) {
       const racktables_ComparedCell *cell = &row->cells.data[c];
       char after = c + 1 < row->cells.size ? '\t' : '\n';
-      if (cell->kind == racktables_ComparedCell_later) print_cell(&cell->later, racktables_format_value, after);
+      if (cell->kind == racktables_ComparedCell_later) print_cell(&cell->later, description->columns[c].format, after);
       else put(stdout, racktables_format_change(&cell->change, comparison->interval_ms).value, after);
     }
   }
@@ -180,8 +208,12 @@ static bool walk_accepts(void *walk, racktables_Bytes packet) {
 }
 
 // Returns false, and says why, if the walk can't be started.
-static bool start_walk(const racktables_Settings *settings, const racktables_Layout *layout, racktables_Walk *walk) {
-  racktables_WalkOrSetupError made = racktables_Walk_new(settings, layout);
+static bool start_walk(const racktables_Settings *settings, const Description *description, racktables_Walk *walk) {
+  racktables_U32List oids[MAX_COLUMNS];
+  racktables_Layout layout = {.key = description->key, .columns = {oids, column_count(description), 0}};
+  for (size_t c = 0; c < layout.columns.size; c++) oids[c] = description->columns[c].oid;
+
+  racktables_WalkOrSetupError made = racktables_Walk_new(settings, &layout);
   if (made.kind == racktables_WalkOrSetupError_failed) {
     put(stderr, racktables_SetupError_message(&made.failed), '\n');
     return false;
@@ -227,14 +259,13 @@ static int walk_to_end(int device, racktables_Walk *walk) {
 }
 
 // Returns true if the table is complete.
-static bool show_table(int device, const racktables_Settings *settings, const Known *known) {
+static bool show_table(int device, const racktables_Settings *settings, const Description *description) {
   racktables_Walk walk;
-  if (!start_walk(settings, &known->layout, &walk)) return false;
+  if (!start_walk(settings, description, &walk)) return false;
   walk_to_end(device, &walk);
 
   racktables_Table table = racktables_Walk_table(&walk);
-  puts(known->heading);
-  print_table(&table, known->format);
+  print_table(description, &table);
   bool is_complete = table.is_complete;
   racktables_drop_Table(&table);
   racktables_drop_Walk(&walk);
@@ -302,9 +333,9 @@ typedef struct {
 } Poll;
 
 // Walks a table, and then reads the uptime. Returns false, and leaves no walk, if it has no uptime.
-static bool make_poll(int device, const racktables_Settings *settings, const racktables_Layout *layout, Poll *made) {
+static bool make_poll(int device, const racktables_Settings *settings, const Description *description, Poll *made) {
   made->timing.began_ms = now_ms();
-  if (!start_walk(settings, layout, &made->walk)) return false;
+  if (!start_walk(settings, description, &made->walk)) return false;
   made->timeouts = walk_to_end(device, &made->walk);
 
   const char *problem = read_uptime(device, settings, &made->timing.uptime);
@@ -332,20 +363,22 @@ static bool clocks_disagree(const racktables_Timing *earlier, const racktables_T
 
 // Returns true if both walks were complete, and there's no warning about the rates.
 static bool show_traffic(int device, const racktables_Settings *settings, unsigned seconds) {
-  const Traffic *traffic = &traffic_by_version[settings->version];
+  const Description *traffic = &traffic_by_version[settings->version];
   Poll earlier, later;
-  if (!make_poll(device, settings, &traffic->layout, &earlier)) return false;
+  if (!make_poll(device, settings, traffic, &earlier)) return false;
   for (unsigned left = seconds; left > 0;) left = sleep(left);
-  if (!make_poll(device, settings, &traffic->layout, &later)) {
+  if (!make_poll(device, settings, traffic, &later)) {
     racktables_drop_Walk(&earlier.walk);
     return false;
   }
 
-  racktables_Role bytes = {.kind = racktables_Role_counter, .counter = traffic->ceiling};
-  racktables_Role roles[] = {{.kind = racktables_Role_marker}, bytes, bytes};
+  racktables_Role roles[MAX_COLUMNS];
+  size_t count = column_count(traffic);
+  for (size_t c = 0; c < count; c++) roles[c] = traffic->columns[c].role;
+
   racktables_ComparisonOrCompareError compared = racktables_compare_polls(
     &earlier.walk, &earlier.timing, &later.walk, &later.timing,
-    (racktables_RoleSlice){roles, sizeof roles / sizeof *roles});
+    (racktables_RoleSlice){roles, count});
   racktables_drop_Walk(&earlier.walk);
   racktables_drop_Walk(&later.walk);
   if (compared.kind == racktables_ComparisonOrCompareError_failed) {
@@ -359,8 +392,7 @@ static bool show_traffic(int device, const racktables_Settings *settings, unsign
     return false;
   }
 
-  puts("port\tname\tbytes in/s\tbytes out/s");
-  print_comparison(&compared.ok);
+  print_comparison(traffic, &compared.ok);
   bool is_complete = compared.ok.is_complete;
   racktables_drop_Comparison(&compared.ok);
 
@@ -423,7 +455,7 @@ int main(int argc, char **argv) {
     return 1;
   }
 
-  const Known *known = NULL;
+  const Description *known = NULL;
   for (size_t i = 0; argc == 6 && i < sizeof known_tables / sizeof *known_tables; i++) {
     if (strcmp(argv[5], known_tables[i].name) == 0) known = &known_tables[i];
   }
