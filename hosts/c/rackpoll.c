@@ -23,6 +23,8 @@ enum {
   MAX_WAIT_SECONDS = 3600,
 };
 
+// ---- The tables ----
+
 // These make lists that the library reads in place, so their capacity is 0.
 #define LIST(type, ...) {(type[]){__VA_ARGS__}, sizeof((type[]){__VA_ARGS__}) / sizeof(type), 0}
 #define KEY(...) LIST(racktables_KeyField, __VA_ARGS__)
@@ -112,6 +114,8 @@ static size_t column_count(const Description *description) {
   return count;
 }
 
+// ---- Printing ----
+
 // Prints a text from the library, and frees it.
 static void put(FILE *out, racktables_Text text, char after) {
   fprintf(out, "%.*s%c", (int)text.size, text.data, after);
@@ -158,6 +162,8 @@ static void print_comparison(const Description *description, const racktables_Co
   }
 }
 
+// ---- Sending a request ----
+
 static int64_t now_ms(void) {
   struct timespec now;
   clock_gettime(CLOCK_MONOTONIC, &now);
@@ -200,6 +206,8 @@ static Exchange exchange(int device, racktables_U8List request, int tries, Accep
 
   return (Exchange){TIMED_OUT, ETIMEDOUT, tries};
 }
+
+// ---- Walking a table ----
 
 static bool walk_accepts(void *walk, racktables_Bytes packet) {
   racktables_Receipt receipt = racktables_Walk_receive(walk, packet);
@@ -272,6 +280,8 @@ static bool show_table(int device, const racktables_Settings *settings, const De
   return is_complete;
 }
 
+// ---- Reading the uptime ----
+
 // A request for a single value, and its reply once that's accepted.
 typedef struct {
   racktables_Request request;
@@ -326,6 +336,8 @@ static const char *read_uptime(int device, const racktables_Settings *settings, 
   return is_found ? NULL : "the device's reply has none";
 }
 
+// ---- Rates from two polls ----
+
 typedef struct {
   racktables_Walk walk;
   racktables_Timing timing;
@@ -361,42 +373,39 @@ static bool clocks_disagree(const racktables_Timing *earlier, const racktables_T
   return gain_ms > span_ms + span_ms / 10 + 2000;
 }
 
-// Returns true if both walks were complete, and there's no warning about the rates.
-static bool show_traffic(int device, const racktables_Settings *settings, unsigned seconds) {
-  const Description *traffic = &traffic_by_version[settings->version];
-  Poll earlier, later;
-  if (!make_poll(device, settings, traffic, &earlier)) return false;
-  for (unsigned left = seconds; left > 0;) left = sleep(left);
-  if (!make_poll(device, settings, traffic, &later)) {
-    racktables_drop_Walk(&earlier.walk);
-    return false;
-  }
-
+// Returns false, and says why, if the polls can't be compared.
+static bool compare(const Description *description, const Poll *earlier, const Poll *later,
+                    racktables_Comparison *comparison) {
   racktables_Role roles[MAX_COLUMNS];
-  size_t count = column_count(traffic);
-  for (size_t c = 0; c < count; c++) roles[c] = traffic->columns[c].role;
+  size_t count = column_count(description);
+  for (size_t c = 0; c < count; c++) roles[c] = description->columns[c].role;
 
   racktables_ComparisonOrCompareError compared = racktables_compare_polls(
-    &earlier.walk, &earlier.timing, &later.walk, &later.timing,
-    (racktables_RoleSlice){roles, count});
-  racktables_drop_Walk(&earlier.walk);
-  racktables_drop_Walk(&later.walk);
+    &earlier->walk, &earlier->timing, &later->walk, &later->timing, (racktables_RoleSlice){roles, count});
   if (compared.kind == racktables_ComparisonOrCompareError_failed) {
     put(stderr, racktables_CompareError_message(&compared.failed), '\n');
     return false;
   }
 
-  if (clocks_disagree(&earlier.timing, &later.timing)) {
+  *comparison = compared.ok;
+  return true;
+}
+
+// Prints the rates between two polls, unless the clocks disagree. Returns true if it did, both walks
+// were complete, and there's no warning.
+static bool show_rates(const Description *description, const Poll *earlier, const Poll *later, unsigned seconds) {
+  if (clocks_disagree(&earlier->timing, &later->timing)) {
     fputs("the device's clock and mine disagree\n", stderr);
-    racktables_drop_Comparison(&compared.ok);
     return false;
   }
 
-  print_comparison(traffic, &compared.ok);
-  bool is_complete = compared.ok.is_complete;
-  racktables_drop_Comparison(&compared.ok);
+  racktables_Comparison comparison;
+  if (!compare(description, earlier, later, &comparison)) return false;
+  print_comparison(description, &comparison);
+  bool is_complete = comparison.is_complete;
+  racktables_drop_Comparison(&comparison);
 
-  if (may_skew_rates(earlier.timeouts, seconds) || may_skew_rates(later.timeouts, seconds)) {
+  if (may_skew_rates(earlier->timeouts, seconds) || may_skew_rates(later->timeouts, seconds)) {
     fputs("timeouts may have skewed the rates: try a longer wait\n", stderr);
     return false;
   }
@@ -404,10 +413,73 @@ static bool show_traffic(int device, const racktables_Settings *settings, unsign
   return is_complete;
 }
 
-// Returns 0 unless the text is all digits, and a wait that's allowed.
-static unsigned parse_seconds(const char *text) {
-  unsigned long seconds = strtoul(text, NULL, 10);
-  return strspn(text, "0123456789") == strlen(text) && seconds <= MAX_WAIT_SECONDS ? (unsigned)seconds : 0;
+// Polls twice, with a wait between. Returns what `show_rates` does, or false if a poll can't be made.
+static bool show_traffic(int device, const racktables_Settings *settings, const Description *description, unsigned seconds) {
+  Poll earlier, later;
+  if (!make_poll(device, settings, description, &earlier)) return false;
+  for (unsigned left = seconds; left > 0;) left = sleep(left);
+
+  bool is_sound = false;
+  if (make_poll(device, settings, description, &later)) {
+    is_sound = show_rates(description, &earlier, &later, seconds);
+    racktables_drop_Walk(&later.walk);
+  }
+
+  racktables_drop_Walk(&earlier.walk);
+  return is_sound;
+}
+
+// ---- Starting ----
+
+typedef struct {
+  const char *host, *port;
+  racktables_Settings settings;
+  const Description *description;
+  bool is_traffic;
+  unsigned seconds;  // The wait between the polls of `traffic`.
+} Arguments;
+
+static bool parse_version(const char *text, racktables_Version *version) {
+  if (strcmp(text, "v1") == 0) *version = racktables_Version_v1;
+  else if (strcmp(text, "v2c") == 0) *version = racktables_Version_v2c;
+  else return false;
+  return true;
+}
+
+// Returns false unless the text is all digits, and a wait that's allowed.
+static bool parse_seconds(const char *text, unsigned *seconds) {
+  unsigned long number = strtoul(text, NULL, 10);
+  if (strspn(text, "0123456789") != strlen(text) || number < 1 || number > MAX_WAIT_SECONDS) return false;
+  *seconds = (unsigned)number;
+  return true;
+}
+
+// Returns NULL if none of the known tables has this name.
+static const Description *find_table(const char *name) {
+  for (size_t i = 0; i < sizeof known_tables / sizeof *known_tables; i++) {
+    if (strcmp(name, known_tables[i].name) == 0) return &known_tables[i];
+  }
+
+  return NULL;
+}
+
+// Returns false if the arguments don't fit the usage. The host and the port are left to `connect_to`.
+static bool parse_arguments(int argc, char **argv, Arguments *parsed) {
+  racktables_Version version;
+  if (argc < 6 || !parse_version(argv[3], &version)) return false;
+
+  const Description *traffic = &traffic_by_version[version];
+  bool is_traffic = strcmp(argv[5], traffic->name) == 0;
+  *parsed = (Arguments){
+    .host = argv[1],
+    .port = argv[2],
+    .settings = {.version = version, .community = {(uint8_t *)argv[4], strlen(argv[4]), 0}, .batch_size = BATCH_SIZE},
+    .description = is_traffic ? traffic : find_table(argv[5]),
+    .is_traffic = is_traffic,
+  };
+
+  if (is_traffic) return argc == 7 && parse_seconds(argv[6], &parsed->seconds);
+  return argc == 6 && parsed->description != NULL;
 }
 
 // Returns a socket that only hears from this device, or else says why not and returns -1.
@@ -455,28 +527,19 @@ int main(int argc, char **argv) {
     return 1;
   }
 
-  const Description *known = NULL;
-  for (size_t i = 0; argc == 6 && i < sizeof known_tables / sizeof *known_tables; i++) {
-    if (strcmp(argv[5], known_tables[i].name) == 0) known = &known_tables[i];
-  }
-
-  unsigned seconds = argc == 7 && strcmp(argv[5], "traffic") == 0 ? parse_seconds(argv[6]) : 0;
-  if ((!known && seconds == 0) || (strcmp(argv[3], "v1") != 0 && strcmp(argv[3], "v2c") != 0)) {
+  Arguments arguments;
+  if (!parse_arguments(argc, argv, &arguments)) {
     fputs("usage: rackpoll HOST PORT v1|v2c COMMUNITY ports|neighbors|power|checks\n"
           "       rackpoll HOST PORT v1|v2c COMMUNITY traffic SECONDS (1 to 3600)\n", stderr);
     return 2;
   }
 
-  int device = connect_to(argv[1], argv[2]);
+  int device = connect_to(arguments.host, arguments.port);
   if (device < 0) return 1;
 
-  racktables_Settings settings = {
-    .version = strcmp(argv[3], "v1") == 0 ? racktables_Version_v1 : racktables_Version_v2c,
-    .community = {(uint8_t *)argv[4], strlen(argv[4]), 0},
-    .batch_size = BATCH_SIZE,
-  };
-
-  bool is_sound = known ? show_table(device, &settings, known) : show_traffic(device, &settings, seconds);
+  bool is_sound = arguments.is_traffic
+    ? show_traffic(device, &arguments.settings, arguments.description, arguments.seconds)
+    : show_table(device, &arguments.settings, arguments.description);
   close(device);
 
   // The flush alone wouldn't report an earlier write that failed.
