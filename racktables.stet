@@ -9,10 +9,11 @@ must not panic
 
 part src/compare_polls, src/walk_rules
 
+import ./src/delivery { Delivery }
 import ./src/failure { Refusal, WalkError }
 import ./src/grid { Grid, Row }
 import ./src/layout { Layout, SetupError }
-import ./src/oid { lies_beyond, precedes }
+import ./src/oid { lies_beyond }
 import ./src/protocol { Version }
 import ./src/reply { Binding, Reply, ReplyError, decode_reply }
 import ./src/request { Bulk, Operation, Request }
@@ -192,55 +193,18 @@ export fn Walk.receive(edit self, packet: [u8]) -> Receipt {
 
   claim if decode_reply(packet) returns reply { @grid.only_gains_from(reply.bindings, old @grid) }
 
-  // Unless it ends the walk with an error, a reply advanced in each column until that ended, and
-  // stayed beyond it from then on. All its values are kept.
-  claim if decode_reply(packet) returns reply and (old self).asked_columns() returns columns {
-    if result is :accepted and reply.error_status == 0 and @failure is none {
-      reply.bindings.size > 0
-        and all_advance(old @grid, columns, reply.bindings)
-        and holds_all(@grid, columns, reply.bindings)
-    }
-  }
-
-  // A column only moves on, or ends, where the device says so.
-  claim if decode_reply(packet) returns reply and (old self).asked_columns() returns columns {
-    if result is :accepted and reply.error_status == 0 {
-      only_moves_by(@grid, old @grid, columns, reply.bindings)
-    }
-  }
-
-  // What's given in one column's place, even past its end, never fills a cell in another.
+  // A cell only gains a value that came in its own column's place. A reply of values is kept, up to
+  // any fault that ends the walk, and one with an error status is obeyed.
   claim if decode_reply(packet) returns reply and (old self).asked_columns() returns columns {
     if result is :accepted {
-      only_gains_in_place(@grid, old @grid, columns, reply.bindings)
+      delivery = Delivery { earlier: old @grid, columns, bindings: reply.bindings }
+      delivery.explains_values_in(@grid)
+        and if reply.error_status == 0 {
+          @takes_values(old self, delivery)
+        } else {
+          @obeys_status(old self, columns, reply)
+        }
     }
-  }
-
-  // The next request resumes where this reply stopped.
-  claim if decode_reply(packet) returns reply and (old self).asked_columns() returns columns {
-    if result is :accepted and reply.error_status == 0 and @failure is none {
-      stops_after(@grid, old @grid, columns, reply.bindings)
-    }
-  }
-
-  // A reply of values only ends the walk with an error that says what's wrong with it. The values
-  // before the fault are kept.
-  claim if decode_reply(packet) returns reply and (old self).asked_columns() returns columns {
-    if result is :accepted and reply.error_status == 0 {
-      count = reply.bindings.size
-      if count == 0 or (old @batch_size == 1 and count != columns.size) {
-        @failure is some(:wrong_count(named)) and named == count
-      } else if @failure is some(failure) {
-        is_at_fault(failure, @grid, old @grid, columns, reply.bindings)
-      } else {
-        true
-      }
-    }
-  }
-
-  // An error status never fills a cell, and only "no such name" ends a column.
-  claim if decode_reply(packet) returns reply and (old self).asked_columns() returns columns {
-    if result is :accepted and reply.error_status != 0 { @obeys_status(old self, columns, reply) }
   }
 
   claim if decode_reply(packet) returns reply and reply.error_status != 1 {
@@ -411,18 +375,27 @@ fn deal(edit grid: Grid, columns: [Size], bindings: [Binding]) fails WalkError {
     every b in 0..a { columns[b] < column }
   }
 
+  spec delivery = Delivery { earlier: old grid, columns, bindings }
   claim grid.keeps_cells_of(old grid) and grid.only_gains_from(bindings, old grid)
-  claim if succeeds { holds_all(grid, columns, bindings) }
-  claim if succeeds { all_advance(old grid, columns, bindings) }
-  claim only_moves_by(grid, old grid, columns, bindings)
-  claim only_gains_in_place(grid, old grid, columns, bindings)
-  claim if succeeds { stops_after(grid, old grid, columns, bindings) }
-  claim if fails failure { is_at_fault(failure, grid, old grid, columns, bindings) }
+  claim delivery.explains_moves_in(grid) and delivery.explains_values_in(grid)
+  claim if succeeds { delivery.advances_throughout() }
+  claim if succeeds { delivery.is_kept_in(grid) and delivery.is_resumed_by(grid) }
+  claim if fails failure { delivery.explains_failure(failure, grid) }
+  claim if fails :not_advancing(offender) | :bad_key(offender) {
+    offender.column < grid.scans.size
+      and not lies_beyond(offender.oid, grid.scans[offender.column].column)
+  }
 
   for at, binding in bindings {
     invariant grid.keeps_cells_of(old grid) and grid.only_gains_from(bindings, old grid)
-    invariant all_advance(old grid, columns, bindings[..at])
-    invariant stops_after(grid, old grid, columns, bindings[..at])
+    invariant delivery.up_to(at).advances_throughout()
+    invariant delivery.up_to(at).is_kept_in(grid) and delivery.up_to(at).is_resumed_by(grid)
+
+    // The column is where the round before left it, so the grid judges this binding as the rule
+    // does.
+    spec scan = grid.scans[columns[at % columns.size]]
+    prove scan.is_finished() == delivery.column_has_ended_before(at)
+    prove scan.is_finished() or scan.last == delivery.oid_before(at)
 
     grid.add(columns[at % columns.size], binding)
   }

@@ -23,7 +23,26 @@ spec fn Walk.keeps_ids_of(self, earlier: Walk) -> Bool {
   }
 }
 
-// What a walk does about an error status. The numbers are written out again, from RFC 3416.
+// What a walk does with a reply that has no error status. A column only moves on, or ends, where
+// the device says so, and the walk only ends with an error that says what's wrong with the reply.
+// Otherwise each binding advanced and is kept, and the next request resumes where they stopped.
+spec fn Walk.takes_values(self, earlier: Walk, delivery: Delivery) -> Bool {
+  count = delivery.bindings.size
+
+  delivery.explains_moves_in(@grid)
+    and if count == 0 or (earlier.batch_size == 1 and count != delivery.columns.size) {
+      @failure is some(:wrong_count(named)) and named == count
+    } else if @failure is some(failure) {
+      delivery.explains_failure(failure, @grid)
+    } else {
+      delivery.advances_throughout()
+        and delivery.is_kept_in(@grid)
+        and delivery.is_resumed_by(@grid)
+    }
+}
+
+// What a walk does about an error status. It never fills a cell, and only "no such name" ends a
+// column. The numbers are written out again, from RFC 3416.
 spec fn Walk.obeys_status(self, earlier: Walk, columns: [Size], reply: Reply) -> Bool {
   blamed = columns.get(reply.error_index - 1)
 
@@ -55,131 +74,4 @@ spec fn ends_only(grid: Grid, earlier: Grid, ended: Size) -> Bool {
       and scan.values == before.values
       and scan.is_at_end_of_view == (before.is_at_end_of_view or column == ended)
   }
-}
-
-// A column has only moved to an identifier that was given for it, and has only reached the end of
-// the view if that was given for it.
-spec fn only_moves_by(grid: Grid, earlier: Grid, columns: [Size], bindings: [Binding]) -> Bool {
-  require columns.size > 0
-
-  grid.scans.size == earlier.scans.size and every column, scan in grid.scans {
-    before = earlier.scans[column]
-    (scan.last == before.last or any at, binding in bindings {
-      columns[at % columns.size] == column
-        and binding.answer is not :end_of_view
-        and binding.oid == scan.last
-    })
-      and (scan.is_at_end_of_view == before.is_at_end_of_view or any at, binding in bindings {
-        columns[at % columns.size] == column and binding.answer is :end_of_view
-      })
-  }
-}
-
-// Each value that's new came in its own column's place in the reply, under its cell's identifier.
-spec fn only_gains_in_place(
-  grid: Grid,
-  earlier: Grid,
-  columns: [Size],
-  bindings: [Binding],
-) -> Bool {
-  require columns.size > 0
-
-  grid.scans.size == earlier.scans.size and every column, scan in grid.scans {
-    every index, value in scan.values {
-      earlier.scans[column].values.get(index) == value or any at, binding in bindings {
-        columns[at % columns.size] == column
-          and binding.oid == scan.column + index
-          and binding.answer == :found(value)
-      }
-    }
-  }
-}
-
-// Each column that was asked about has ended if the reply ended it, and otherwise stands at the
-// last identifier given for it.
-spec fn stops_after(grid: Grid, earlier: Grid, columns: [Size], bindings: [Binding]) -> Bool {
-  require columns.size > 0, grid.scans.size == earlier.scans.size
-  require every column in columns { column < grid.scans.size }
-
-  every next in bindings.size..bindings.size + columns.size {
-    scan = grid.scans[columns[next % columns.size]]
-    scan.is_finished() == has_ended_before(earlier, columns, bindings, next)
-      and (scan.is_finished() or scan.last == previous(earlier, columns, bindings, next))
-  }
-}
-
-// Each binding's value is in the column that it was given for.
-spec fn holds_all(grid: Grid, columns: [Size], bindings: [Binding]) -> Bool {
-  require columns.size > 0, every column in columns { column < grid.scans.size }
-
-  every at, binding in bindings { grid.scans[columns[at % columns.size]].holds(binding) }
-}
-
-spec fn all_advance(grid: Grid, columns: [Size], bindings: [Binding]) -> Bool {
-  require columns.size > 0, every column in columns { column < grid.scans.size }
-
-  every at in 0..bindings.size { advances(grid, columns, bindings, at) }
-}
-
-// Until its column has ended, an identifier has to come after the one before it. From then on, it
-// only has to lie beyond the column.
-spec fn advances(grid: Grid, columns: [Size], bindings: [Binding], at: Int) -> Bool {
-  require 0 <= at < bindings.size
-  require columns.size > 0, every column in columns { column < grid.scans.size }
-
-  binding = bindings[at]
-  binding.answer is :end_of_view
-    or if has_ended_before(grid, columns, bindings, at) {
-      lies_beyond(binding.oid, grid.scans[columns[at % columns.size]].column)
-    } else {
-      precedes(previous(grid, columns, bindings, at), binding.oid)
-    }
-}
-
-// The error names one of the bindings and its column, and is true of that binding. Those before it
-// advanced, and their values are kept.
-spec fn is_at_fault(
-  failure: WalkError,
-  grid: Grid,
-  earlier: Grid,
-  columns: [Size],
-  bindings: [Binding],
-) -> Bool {
-  require columns.size > 0, grid.scans.size == earlier.scans.size
-  require every column in columns { column < grid.scans.size }
-
-  :not_advancing(offender) | :bad_key(offender) = failure else return false
-  any at, binding in bindings {
-    offender.column == columns[at % columns.size]
-      and offender.oid == binding.oid
-      and all_advance(earlier, columns, bindings[..at])
-      and holds_all(grid, columns, bindings[..at])
-      and if failure is :bad_key(_) {
-        earlier.has_bad_key(offender.column, binding)
-      } else {
-        not advances(earlier, columns, bindings, at)
-      }
-  }
-}
-
-// This binding's column had already ended, by an end of view or an identifier beyond it. One round
-// back is enough, since nothing else advances after those.
-spec fn has_ended_before(grid: Grid, columns: [Size], bindings: [Binding], at: Int) -> Bool {
-  require 0 <= at < bindings.size + columns.size
-  require columns.size > 0, every column in columns { column < grid.scans.size }
-
-  scan = grid.scans[columns[at % columns.size]]
-  if at < columns.size { return scan.is_finished() }
-
-  before = bindings[at - columns.size]
-  before.answer is :end_of_view or lies_beyond(before.oid, scan.column)
-}
-
-// What a binding has to come after: the identifier that was asked about, or the one a round
-// earlier.
-spec fn previous(grid: Grid, columns: [Size], bindings: [Binding], at: Int) -> [u32] {
-  require 0 <= at < bindings.size + columns.size
-  require columns.size > 0, every column in columns { column < grid.scans.size }
-
-  if at < columns.size { grid.scans[columns[at]].last } else { bindings[at - columns.size].oid }
 }
