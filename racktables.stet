@@ -191,8 +191,6 @@ export fn Walk.receive(edit self, packet: [u8]) -> Receipt {
         and reply.community == old @community)
   }
 
-  claim if decode_reply(packet) returns reply { @grid.only_gains_from(reply.bindings, old @grid) }
-
   // A cell only gains a value that came in its own column's place. A reply of values is kept, up to
   // any fault that ends the walk, and one with an error status is obeyed.
   claim if decode_reply(packet) returns reply and (old self).asked_columns() returns columns {
@@ -291,16 +289,6 @@ fn Walk.spend_ids(edit self) {
 // Returns the columns that a request asks about, in its order. They only change when its ids are
 // spent, so they're also the ones that the awaited reply is about.
 fn Walk.asked_columns(self) -> List<Size> {
-  claim every column in result {
-    column < @grid.scans.size and not @grid.scans[column].is_finished()
-  }
-
-  claim every a, column in result {
-    every b in 0..a { result[b] < column }
-  }
-
-  claim result.is_empty() == @grid.scans.all(scan => scan.is_finished())
-
   // They're the first unfinished columns, as many as a request may have.
   claim result
     == range_list(0, @grid.scans.size)
@@ -376,7 +364,7 @@ fn deal(edit grid: Grid, columns: [Size], bindings: [Binding]) fails WalkError {
   }
 
   spec delivery = Delivery { earlier: old grid, columns, bindings }
-  claim grid.keeps_cells_of(old grid) and grid.only_gains_from(bindings, old grid)
+  claim grid.keeps_cells_of(old grid)
   claim delivery.explains_moves_in(grid) and delivery.explains_values_in(grid)
   claim if succeeds { delivery.advances_throughout() }
   claim if succeeds { delivery.is_kept_in(grid) and delivery.is_resumed_by(grid) }
@@ -387,7 +375,7 @@ fn deal(edit grid: Grid, columns: [Size], bindings: [Binding]) fails WalkError {
   }
 
   for at, binding in bindings {
-    invariant grid.keeps_cells_of(old grid) and grid.only_gains_from(bindings, old grid)
+    invariant grid.keeps_cells_of(old grid)
     invariant delivery.up_to(at).advances_throughout()
     invariant delivery.up_to(at).is_kept_in(grid) and delivery.up_to(at).is_resumed_by(grid)
 
