@@ -47,6 +47,9 @@ type Width = Size where it >= 1
 const too_big = 1
 const no_such_name = 2
 
+// Reads one table from one device. At each point it has one question: what follows where it stands
+// in some of its columns, and how many values it wants from each. A request is a question sent with
+// an id, so after a timeout several requests may ask the same question.
 pub type Walk {
   version: Version,
   community: List<u8>,
@@ -286,8 +289,8 @@ fn Walk.spend_ids(edit self) {
   @current_ids = Set()
 }
 
-// Returns the columns that a request asks about, in its order. They only change when its ids are
-// spent, so they're also the ones that the awaited reply is about.
+// Returns the columns that the current question is about, in order. They only change when its ids
+// are spent, so they're also the ones that the awaited reply is about.
 fn Walk.asked_columns(self) -> List<Size> {
   // They're the first unfinished columns, as many as a request may have.
   claim result
@@ -339,7 +342,7 @@ fn Walk.read_reply(edit self, reply: Reply) fails WalkError {
   deal(edit @grid, columns, reply.bindings)
 }
 
-// Halves the request. Returns false if there's nothing smaller.
+// Halves the batch, or else the columns. Returns false if there's nothing smaller.
 fn Walk.step_down(edit self, asked_count: Size) -> Bool {
   if @batch_size > 1 {
     @batch_size /= 2

@@ -58,15 +58,6 @@ pub proof fn order_is_transitive(a: [u32], b: [u32], c: [u32]) {
   if a.size > 0 and b.size > 0 and c.size > 0 { order_is_transitive(a[1..], b[1..], c[1..]) }
 }
 
-// An identifier that's past a column is past all of its cells.
-pub proof fn past_every_cell(column: [u32], index: [u32], later: [u32]) {
-  claim if not precedes(later, column) and not later.starts_with(column) {
-    not precedes(later, column + index)
-  }
-
-  if column.size > 0 and later.size > 0 { past_every_cell(column[1..], index, later[1..]) }
-}
-
 // "Beyond a column" means after every identifier that the column could hold.
 pub proof fn beyond_every_cell(oid: [u32], column: [u32]) {
   claim lies_beyond(oid, column) == every index: List<u32> { precedes(column + index, oid) }

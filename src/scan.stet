@@ -101,7 +101,9 @@ pub fn Scan.cell(self, index: [u32]) -> Cell {
 
   claim if @is_finished() { result is not :unread } by {
     // A finished scan's last identifier lies beyond the column.
-    oid.past_every_cell(@column, index, @last)
+    oid.order_is_strict(@column, @last)
+    oid.beyond_every_cell(@last, @column)
+    oid.order_is_strict(@column + index, @last)
   }
 
   if @values.get(index) is some(value) { return :present(value) }

@@ -45,9 +45,9 @@ fn Device.stray(self, column: u32, position: Size) -> List<u8>? {
   number_at(name, entry.value)
 }
 
-data Question { is_bulk: Bool, id: i32, rounds: Int, names: List<Oid> }
+data Request { is_bulk: Bool, id: i32, rounds: Int, names: List<Oid> }
 
-fn read_question(packet: [u8]) -> Question? {
+fn read_request(packet: [u8]) -> Request? {
   var datagram = Reader { rest: packet }
   var message = Reader { rest: try datagram.content(0x30) }
   _ = try message.integer()
@@ -66,16 +66,16 @@ fn read_question(packet: [u8]) -> Question? {
   }
 
   is_bulk = body.tag == 0xa5
-  Question { is_bulk, id, rounds: if is_bulk { repetitions } else { 1 }, names }
+  Request { is_bulk, id, rounds: if is_bulk { repetitions } else { 1 }, names }
 }
 
 // Follows RFC 1157, section 4.1.3, and RFC 3416, sections 4.2.2 and 4.2.3.
 fn Device.answer(self, packet: [u8]) -> List<u8> {
-  question = read_question(packet) else panic("the request is malformed")
-  empty = Response { version: if @is_v1 { 0 } else { 1 }, id: question.id }
+  request = read_request(packet) else panic("the request is malformed")
+  empty = Response { version: if @is_v1 { 0 } else { 1 }, id: request.id }
 
-  var names = copy question.names, bindings = List<List<u8>>()
-  for _ in 0..question.rounds {
+  var names = copy request.names, bindings = List<List<u8>>()
+  for _ in 0..request.rounds {
     for at in 0..names.size {
       next = @after(names[at])
       if next is some(entry) {
@@ -84,7 +84,7 @@ fn Device.answer(self, packet: [u8]) -> List<u8> {
         return Response { ..empty, status: 2, index: i32(at + 1) }.bytes()
       }
 
-      column = question.names[at][2]
+      column = request.names[at][2]
       is_past = next is none or names[at][2] != column
       if is_past and @stray(column, bindings.size) is some(stray) {
         bindings.push(stray)
@@ -96,7 +96,7 @@ fn Device.answer(self, packet: [u8]) -> List<u8> {
     }
   }
 
-  if question.is_bulk and @truncates { bindings.truncate(Int(@capacity)) }
+  if request.is_bulk and @truncates { bindings.truncate(Int(@capacity)) }
   if bindings.size > @capacity { return Response { ..empty, status: 1 }.bytes() }
   Response { ..empty, bindings }.bytes()
 }
