@@ -298,6 +298,9 @@ fn Walk.asked_columns(self) -> List<Size> {
       .filter(column => not @grid.scans[column].is_finished())
       .first_items(@max_columns)
 
+  // That covers this, but only a short claim spares `next_request` a bounds check at run time.
+  claim every column in result { column < @grid.scans.size }
+
   var columns = List<Size>()
   for column, scan in @grid.scans {
     if not scan.is_finished() { columns.push(column) }
