@@ -1,22 +1,17 @@
 import ./src/failure { Offender }
-import ./src/helpers { Response, end_of_view_at, number_at }
+import ./src/helpers { Response, end_of_view_at, number_at, present }
 import ./src/key { KeyField }
 import ./src/oid { Oid }
 import ./src/scan { Cell }
+import ./tests/walks { exchange, start_walk }
 
 const pair = Layout { key: [:number], columns: [[1, 3, 1], [1, 3, 2]] }
-
-fn settings(batch_size: i32, version: Version = :v2c) -> Settings {
-  Settings { version, community: "public".bytes, batch_size }
-}
 
 fn sends(id: i32, operation: Operation, oids: [Oid], version: Version = :v2c) -> Step {
   :send(request.encode_request(Request { version, community: "public".bytes, id, operation, oids }))
 }
 
 fn bulk(max_repetitions: i32) -> Operation { :get_bulk(Bulk { non_repeaters: 0, max_repetitions }) }
-
-fn present(number: Int) -> Cell { :present(:integer(number)) }
 
 fn Walk.cells(self) -> List<List<Cell>> { @table().rows.map(row => row.cells) }
 
@@ -33,14 +28,8 @@ fn ones_at(cells: [[u32; 2]]) -> List<List<u8>> { cells.map(cell => one_at(cell[
 
 fn Walk.indexes(self) -> List<List<u32>> { @table().rows.map(row => row.index) }
 
-// Makes a request, and gives it this reply.
-fn Walk.exchange(edit self, response: Response) {
-  expect @next_request(response.id) is :send(_)
-  expect @receive(response.bytes()) == :accepted
-}
-
 test "each column resumes where its own values stopped" {
-  var walk = Walk.new(settings(2), pair)
+  var walk = start_walk(pair, 2)
   expect walk.next_request(1) == sends(1, bulk(2), [[1, 3, 1], [1, 3, 2]])
 
   // The batch is cut short in its second round.
@@ -62,17 +51,21 @@ test "each column resumes where its own values stopped" {
 }
 
 test "version 1 and a batch of one ask with get-next" {
-  var old_device = Walk.new(settings(50, :v1), pair), cautious = Walk.new(settings(1), pair)
+  var old_device = start_walk(pair, 50, :v1), cautious = start_walk(pair, 1)
   expect old_device.next_request(1) == sends(1, :get_next, pair.columns, :v1)
   expect cautious.next_request(1) == sends(1, :get_next, pair.columns)
 }
 
 test "a reply that fails to advance ends the walk for good" {
-  var walk = Walk.new(settings(5), pair)
-  walk.exchange(Response { id: 1, bindings: [number_at([1, 3, 1, 10], 1)] })
+  var walk = start_walk(pair, 5)
+  exchange(edit walk, Response { id: 1, bindings: [number_at([1, 3, 1, 10], 1)] })
 
   stuck: Oid = each([1, 3, 1, 10], [1, 3, 1, 9], [1, 2])
-  walk.exchange(Response { id: 2, bindings: [number_at(stuck, 2), number_at([1, 3, 2, 10], 3)] })
+  exchange(edit walk, Response {
+    id: 2,
+    bindings: [number_at(stuck, 2), number_at([1, 3, 2, 10], 3)],
+  })
+
   expect walk.next_request(3) == :failed(:not_advancing(Offender { column: 0, oid: stuck }))
 
   expect walk.receive(Response { id: 3, bindings: [number_at([1, 3, 1, 11], 4)] }.bytes())
@@ -81,20 +74,20 @@ test "a reply that fails to advance ends the walk for good" {
 }
 
 test "a batch can't go back into a column that has ended" {
-  var walk = Walk.new(settings(5), pair)
+  var walk = start_walk(pair, 5)
   beyond = number_at([1, 3, 5], 1)
-  walk.exchange(Response { id: 1, bindings: [beyond, beyond, number_at([1, 3, 1, 1], 2)] })
+  exchange(edit walk, Response { id: 1, bindings: [beyond, beyond, number_at([1, 3, 1, 1], 2)] })
   expect walk.next_request(2) == :failed(:not_advancing(Offender { column: 0, oid: [1, 3, 1, 1] }))
   expect not walk.table().is_complete
 }
 
 test "disorder beyond a column that has ended doesn't fail the longer columns" {
-  var walk = Walk.new(settings(4), if_columns([2, 8]))
+  var walk = start_walk(if_columns([2, 8]), 4)
   bindings = ones_at([[2, 1], [8, 1], [2, 2], [9, 2], [2, 3], [9, 1], [2, 4], [9, 3]])
-  walk.exchange(Response { id: 1, bindings })
+  exchange(edit walk, Response { id: 1, bindings })
   expect walk.next_request(2) == sends(2, bulk(4), [if_entry([2, 4])])
 
-  walk.exchange(Response { id: 2, bindings: ones_at([[2, 5], [3, 1], [3, 2], [3, 3]]) })
+  exchange(edit walk, Response { id: 2, bindings: ones_at([[2, 5], [3, 1], [3, 2], [3, 3]]) })
   expect walk.next_request(3) == :complete and walk.table().is_complete
   expect walk.indexes() == [[1], [2], [3], [4], [5]]
   expect walk.cells()[0] == [present(1), present(1)]
@@ -110,8 +103,8 @@ test "once a column has ended, what lies beyond it is ignored, and so is an end 
     [one_at(3, 1), helpers.binding(if_entry([3]), [0x81, 0]), end],
   )
 
-  var walk = Walk.new(settings(4), if_columns([2]))
-  walk.exchange(Response { id: 1, bindings: [one_at(2, 1)] + rest })
+  var walk = start_walk(if_columns([2]), 4)
+  exchange(edit walk, Response { id: 1, bindings: [one_at(2, 1)] + rest })
   expect walk.next_request(2) == :complete and walk.table().is_complete
   expect walk.indexes() == [[1]]
 }
@@ -122,39 +115,39 @@ test "once a column has ended, an identifier in it or before it still fails to a
     each([one_at(3, 1)], [end], ones_at([[3, 2], [3, 1]]), [end, one_at(3, 1)])
   oid = if_entry(each([2, 2], [1, 9], [2, 1], [2, 4294967295], [2], []))
 
-  var walk = Walk.new(settings(4), if_columns([2]))
-  walk.exchange(Response { id: 1, bindings: [one_at(2, 1)] + ending + [number_at(oid, 1)] })
+  var walk = start_walk(if_columns([2]), 4)
+  exchange(edit walk, Response { id: 1, bindings: [one_at(2, 1)] + ending + [number_at(oid, 1)] })
   expect walk.next_request(2) == :failed(:not_advancing(Offender { column: 0, oid }))
   expect walk.indexes() == [[1]] and not walk.table().is_complete
 }
 
 test "what an ended column ignores fills no cell in another" {
-  var walk = Walk.new(settings(4), if_columns([2, 8]))
+  var walk = start_walk(if_columns([2, 8]), 4)
   bindings = ones_at([[3, 1], [8, 1], [8, 7], [8, 2], [8, 3]])
-  walk.exchange(Response { id: 1, bindings })
+  exchange(edit walk, Response { id: 1, bindings })
   expect walk.indexes() == [[1], [2]]
   expect walk.next_request(2) == sends(2, bulk(4), [if_entry([8, 2])])
 }
 
 test "a reply with no values, or a get-next's with too few or too many, ends the walk" {
   (batch_size, count): (i32, Size) = each((5, 0), (1, 0), (1, 1), (1, 3))
-  var walk = Walk.new(settings(batch_size), pair)
-  walk.exchange(Response { id: 1, bindings: List.filled(count, number_at([1, 3, 9], 1)) })
+  var walk = start_walk(pair, batch_size)
+  exchange(edit walk, Response { id: 1, bindings: List.filled(count, number_at([1, 3, 9], 1)) })
   expect walk.next_request(2) == :failed(:wrong_count(count))
 }
 
 test "a refusal ends the walk, and names the layout's column" {
-  var walk = Walk.new(settings(5), pair)
-  walk.exchange(Response { id: 1, bindings: [number_at([1, 3, 2, 1], 1)] })
+  var walk = start_walk(pair, 5)
+  exchange(edit walk, Response { id: 1, bindings: [number_at([1, 3, 2, 1], 1)] })
 
   (index, column): (i32, Size?) = each((1, some(1)), (0, none), (2, none), (-1, none))
-  walk.exchange(Response { id: 2, status: 5, index, bindings: [number_at([1, 3, 2, 1], 1)] })
+  exchange(edit walk, Response { id: 2, status: 5, index, bindings: [number_at([1, 3, 2, 1], 1)] })
   expect walk.next_request(3) == :failed(:refused(Refusal { status: 5, column }))
   expect walk.cells() == []
 }
 
 test "early, foreign, damaged, repeated and late packets change nothing" {
-  var walk = Walk.new(settings(5), pair)
+  var walk = start_walk(pair, 5)
   good = Response { id: 1, bindings: [number_at([1, 3, 1, 1], 7)] }
   expect walk.receive(good.bytes()) == :unexpected
 
@@ -173,23 +166,23 @@ test "early, foreign, damaged, repeated and late packets change nothing" {
 }
 
 test "a repeated reply doesn't end another column when its id is given again" {
-  var walk = Walk.new(settings(1, :v1), if_columns([3, 2]))
-  walk.exchange(Response { version: 0, id: 7, bindings: [one_at(3, 1), one_at(2, 1)] })
+  var walk = start_walk(if_columns([3, 2]), 1, :v1)
+  exchange(edit walk, Response { version: 0, id: 7, bindings: [one_at(3, 1), one_at(2, 1)] })
   ending = Response { version: 0, id: 8, status: 2, index: 1 }
-  walk.exchange(ending)
+  exchange(edit walk, ending)
 
   expect walk.next_request(8) == :used_id
   expect walk.receive(ending.bytes()) == :unexpected
   expect walk.next_request(7) == :used_id
 
-  walk.exchange(Response { version: 0, id: 9, bindings: [one_at(2, 2)] })
-  walk.exchange(Response { version: 0, id: 10, bindings: [one_at(3, 1)] })
+  exchange(edit walk, Response { version: 0, id: 9, bindings: [one_at(2, 2)] })
+  exchange(edit walk, Response { version: 0, id: 10, bindings: [one_at(3, 1)] })
   expect walk.next_request(7) == :complete
   expect walk.cells() == [[present(1), present(1)], [:missing, present(1)]]
 }
 
 test "a reply spends the ids that got no answer too, and a refused id changes nothing" {
-  var walk = Walk.new(settings(1), if_columns([2]))
+  var walk = start_walk(if_columns([2]), 1)
   for id in [5, 5, 6] {
     expect walk.next_request(i32(id)) == sends(i32(id), :get_next, [if_entry([2])])
   }
@@ -204,39 +197,39 @@ test "a reply spends the ids that got no answer too, and a refused id changes no
 }
 
 test "a reply of too-big spends its id" {
-  var walk = Walk.new(settings(4), if_columns([2]))
-  walk.exchange(Response { id: 1, status: 1 })
+  var walk = start_walk(if_columns([2]), 4)
+  exchange(edit walk, Response { id: 1, status: 1 })
   expect walk.next_request(1) == :used_id
   expect walk.next_request(2) == sends(2, bulk(2), [if_entry([2])])
 }
 
 test "a walk that has failed says so, even for a spent id" {
-  var walk = Walk.new(settings(4), if_columns([2]))
-  walk.exchange(Response { id: 1 })
+  var walk = start_walk(if_columns([2]), 4)
+  exchange(edit walk, Response { id: 1 })
   expect walk.next_request(1) == :failed(:wrong_count(0))
 }
 
 test "a value with the tag of an end of view doesn't cut its column short" {
-  var walk = Walk.new(settings(5), Layout { ..pair, columns: [[1, 3, 1]] })
-  walk.exchange(Response { id: 1, bindings: [helpers.binding([1, 3, 1, 1], [0x82, 1, 5])] })
+  var walk = start_walk(Layout { ..pair, columns: [[1, 3, 1]] }, 5)
+  exchange(edit walk, Response { id: 1, bindings: [helpers.binding([1, 3, 1, 1], [0x82, 1, 5])] })
   expect walk.next_request(2) == sends(2, bulk(5), [[1, 3, 1, 1]])
   expect walk.cells() is [[:present(:unreadable(_))]]
 }
 
 test "a walk that couldn't work isn't started" {
-  expect Walk.new(settings(each(0, -1)), pair) fails :bad_batch_size
-  expect Walk.new(settings(1), Layout { ..pair, key: [] }) fails :no_key
-  expect Walk.new(settings(1), Layout { ..pair, columns: [] }) fails :no_columns
-  expect Walk.new(settings(1), Layout { ..pair, columns: [[1, 3], [1]] }) fails :bad_column(1)
-  expect Walk.new(settings(1), Layout { ..pair, key: [:number, :implied_string] }) succeeds
-  expect Walk.new(settings(1), Layout {
-    ..pair,
-    key: [each(:implied_string, :implied_oid), :number],
-  }) fails :implied_not_last(0)
+  expect start_walk(pair, each(0, -1)) fails :bad_batch_size
+  expect start_walk(Layout { ..pair, key: [] }, 1) fails :no_key
+  expect start_walk(Layout { ..pair, columns: [] }, 1) fails :no_columns
+  expect start_walk(Layout { ..pair, columns: [[1, 3], [1]] }, 1) fails :bad_column(1)
+  expect start_walk(Layout { ..pair, key: [:number, :implied_string] }, 1) succeeds
+  expect start_walk(
+    Layout { ..pair, key: [each(:implied_string, :implied_oid), :number] },
+    1,
+  ) fails :implied_not_last(0)
 }
 
 fn setup_message(key: List<KeyField>, columns: List<Oid>) -> Text {
-  _ = Walk.new(settings(0), Layout { key, columns }) catch error { return error.message() }
+  _ = start_walk(Layout { key, columns }, 0) catch error { return error.message() }
   panic("the walk was started")
 }
 
@@ -250,28 +243,28 @@ test "a walk that's wrong in several ways is refused for the first" {
 }
 
 test "a reply that would be too big shrinks the batch, then the columns, and then fails" {
-  var walk = Walk.new(settings(5), pair)
-  walk.exchange(Response { id: 1, status: 1 })
+  var walk = start_walk(pair, 5)
+  exchange(edit walk, Response { id: 1, status: 1 })
   expect walk.next_request(2) == sends(2, bulk(2), pair.columns)
-  walk.exchange(Response { id: 2, status: 1 })
+  exchange(edit walk, Response { id: 2, status: 1 })
   expect walk.next_request(3) == sends(3, :get_next, pair.columns)
-  walk.exchange(Response { id: 3, status: 1 })
+  exchange(edit walk, Response { id: 3, status: 1 })
   expect walk.next_request(4) == sends(4, :get_next, [[1, 3, 1]])
 
   // The column that was left out gets its turn.
-  walk.exchange(Response { id: 4, bindings: [number_at([1, 3, 2, 1], 1)] })
+  exchange(edit walk, Response { id: 4, bindings: [number_at([1, 3, 2, 1], 1)] })
   expect walk.next_request(5) == sends(5, :get_next, [[1, 3, 2]])
-  walk.exchange(Response { id: 5, status: 1 })
+  exchange(edit walk, Response { id: 5, status: 1 })
   expect walk.next_request(6) == :failed(:too_big)
 }
 
 test "the columns in a request are halved, and not cut straight to one" {
   columns: List<Oid> = [[1, 3, 1], [1, 3, 2], [1, 3, 3], [1, 3, 4], [1, 3, 5]]
-  var walk = Walk.new(settings(1), Layout { ..pair, columns })
+  var walk = start_walk(Layout { ..pair, columns }, 1)
   for count in [5, 2, 1] {
     id = i32(count)
     expect walk.next_request(id) == sends(id, :get_next, columns[..count])
-    walk.exchange(Response { id, status: 1 })
+    exchange(edit walk, Response { id, status: 1 })
   }
 
   expect walk.next_request(3) == :failed(:too_big)
@@ -279,9 +272,9 @@ test "the columns in a request are halved, and not cut straight to one" {
 
 test "after a get-next in either version, no-such-name ends just the column that it blames" {
   version = each(Version.all)
-  var walk = Walk.new(settings(1, version), pair)
+  var walk = start_walk(pair, 1, version)
   echo = pair.columns.map(column => number_at(column, 0))
-  walk.exchange(Response {
+  exchange(edit walk, Response {
     version: i32(version.number),
     id: 1,
     status: 2,
@@ -296,26 +289,26 @@ test "after a get-next in either version, no-such-name ends just the column that
 test "any other error status ends the walk, and neither ends a column nor fills a cell" {
   (version, batch_size): (Version, i32) = each((:v1, 1), (:v2c, 1), (:v2c, 5))
   status: i32 = each(-2147483648, -2, -1, 3, 4, 5, 6, 13, 16, 18, 19, 256, 257, 258)
-  var walk = Walk.new(settings(batch_size, version), pair)
+  var walk = start_walk(pair, batch_size, version)
   first = Response {
     version: i32(version.number),
     id: 1,
     bindings: [number_at([1, 3, 1, 1], 1), number_at([1, 3, 2, 2], 2)],
   }
 
-  walk.exchange(first)
+  exchange(edit walk, first)
 
   // With a status of 0, these values would be accepted.
   later = [number_at([1, 3, 1, 3], 3), number_at([1, 3, 2, 3], 4)]
-  walk.exchange(Response { ..first, id: 2, status, index: 1, bindings: later })
+  exchange(edit walk, Response { ..first, id: 2, status, index: 1, bindings: later })
   expect walk.next_request(3) == :failed(:refused(Refusal { status, column: 0 }))
   expect walk.cells() == [[present(1), :missing], [:unread, present(2)]]
   expect not walk.table().is_complete
 }
 
 test "an error names the layout's column, and keeps the values before it in the reply" {
-  var walk = Walk.new(settings(5), Layout { ..pair, columns: [[1, 3, 0]] + pair.columns })
-  walk.exchange(Response { id: 1, bindings: [end_of_view_at([1, 3, 0])] })
+  var walk = start_walk(Layout { ..pair, columns: [[1, 3, 0]] + pair.columns }, 5)
+  exchange(edit walk, Response { id: 1, bindings: [end_of_view_at([1, 3, 0])] })
 
   // The first column has ended, so the request's second column is the layout's third.
   (oid, failure): (Oid, WalkError) = each(
@@ -324,21 +317,21 @@ test "an error names the layout's column, and keeps the values before it in the 
   )
 
   bindings = [number_at([1, 3, 1, 1], 1), number_at(oid, 2), number_at([1, 3, 1, 2], 3)]
-  walk.exchange(Response { id: 2, bindings })
+  exchange(edit walk, Response { id: 2, bindings })
   expect walk.next_request(3) == :failed(failure)
   expect walk.cells() == [[:missing, present(1), :unread]]
 }
 
 test "no-such-name is an error if it blames no column, or answers a batch" {
   (batch_size, index, column): (i32, i32, Size?) = each((1, 0, none), (1, 3, none), (5, 1, some(0)))
-  var walk = Walk.new(settings(batch_size), pair)
-  walk.exchange(Response { id: 1, status: 2, index })
+  var walk = start_walk(pair, batch_size)
+  exchange(edit walk, Response { id: 1, status: 2, index })
   expect walk.next_request(2) == :failed(:refused(Refusal { status: 2, column }))
 }
 
 test "asking for less halves the batch, then the columns, and then changes nothing" {
   layout = if_columns([1, 2, 3])
-  var walk = Walk.new(settings(20), layout)
+  var walk = start_walk(layout, 20)
   expect walk.next_request(0) == sends(0, bulk(20), layout.columns)
 
   smaller: List<(Operation, Size)> = [
@@ -360,7 +353,7 @@ test "asking for less halves the batch, then the columns, and then changes nothi
 
 test "in version 1, asking for less halves the columns at once" {
   layout = if_columns([1, 2, 3, 4, 5])
-  var walk = Walk.new(settings(20, :v1), layout)
+  var walk = start_walk(layout, 20, :v1)
   expect walk.next_request(1) == sends(1, :get_next, layout.columns, :v1)
   expect walk.ask_for_less()
   expect walk.next_request(2) == sends(2, :get_next, layout.columns[..2], :v1)
@@ -370,9 +363,9 @@ test "in version 1, asking for less halves the columns at once" {
 }
 
 test "asking for less keeps the table, and the walk goes on from there at the smaller size" {
-  var walk = Walk.new(settings(4), if_columns([1, 2]))
+  var walk = start_walk(if_columns([1, 2]), 4)
   bindings = ones_at([[1, 1], [2, 1], [1, 2], [2, 2], [1, 3], [2, 3], [1, 4], [2, 4]])
-  walk.exchange(Response { id: 1, bindings })
+  exchange(edit walk, Response { id: 1, bindings })
   expect walk.next_request(2) is :send(_)
 
   full: List<Cell> = [present(1), present(1)]
@@ -396,8 +389,8 @@ test "asking for less keeps the table, and the walk goes on from there at the sm
 
 test "too-big and asking for less share their steps, but only too-big fails the walk" {
   layout = if_columns([1])
-  var walk = Walk.new(settings(8), layout)
-  walk.exchange(Response { id: 1, status: 1 })
+  var walk = start_walk(layout, 8)
+  exchange(edit walk, Response { id: 1, status: 1 })
   expect walk.next_request(2) == sends(2, bulk(4), layout.columns)
   expect walk.ask_for_less()
   expect walk.next_request(3) == sends(3, bulk(2), layout.columns)
@@ -413,7 +406,7 @@ test "too-big and asking for less share their steps, but only too-big fails the 
 }
 
 test "a walk can ask for less before its first request, but not once it's complete" {
-  var walk = Walk.new(settings(20), if_columns([1]))
+  var walk = start_walk(if_columns([1]), 20)
   expect walk.ask_for_less()
   expect walk.next_request(1) == sends(1, bulk(10), [if_entry([1])])
   bindings = [one_at(1, 1), end_of_view_at(if_entry([1, 1]))]
@@ -425,15 +418,20 @@ test "a walk can ask for less before its first request, but not once it's comple
 }
 
 test "a walk that has failed can't ask for less, however large its request was" {
-  var walk = Walk.new(settings(20), pair)
-  walk.exchange(Response { id: 1 })
+  var walk = start_walk(pair, 20)
+  exchange(edit walk, Response { id: 1 })
   expect not walk.ask_for_less()
   expect walk.next_request(2) == :failed(:wrong_count(0))
 }
 
 test "asking for less doesn't count the columns that have ended" {
-  var walk = Walk.new(settings(1, :v1), if_columns([1, 2, 3, 4]))
-  walk.exchange(Response { version: 0, id: 1, bindings: ones_at([[3, 1], [3, 1], [3, 1], [4, 1]]) })
+  var walk = start_walk(if_columns([1, 2, 3, 4]), 1, :v1)
+  exchange(edit walk, Response {
+    version: 0,
+    id: 1,
+    bindings: ones_at([[3, 1], [3, 1], [3, 1], [4, 1]]),
+  })
+
   expect walk.next_request(2) == sends(2, :get_next, [if_entry([3, 1]), if_entry([4, 1])], :v1)
   expect walk.ask_for_less()
   expect walk.next_request(3) == sends(3, :get_next, [if_entry([3, 1])], :v1)
@@ -441,7 +439,7 @@ test "asking for less doesn't count the columns that have ended" {
 }
 
 test "a late reply to the larger request is never taken for the smaller one's" {
-  var walk = Walk.new(settings(1), if_columns([1, 2]))
+  var walk = start_walk(if_columns([1, 2]), 1)
   expect walk.next_request(1) is :send(_)
   expect walk.next_request(2) is :send(_)
   expect walk.ask_for_less()
@@ -456,7 +454,7 @@ test "a late reply to the larger request is never taken for the smaller one's" {
 }
 
 test "when there's nothing smaller, the reply is still awaited and its id can be sent again" {
-  var walk = Walk.new(settings(1), if_columns([1]))
+  var walk = start_walk(if_columns([1]), 1)
   first = walk.next_request(1)
   expect not walk.ask_for_less()
   if each(false, true) { expect walk.next_request(1) == first }

@@ -1,6 +1,4 @@
-fn found(oid: Oid, number: Int) -> Binding { Binding { oid, answer: :found(:integer(number)) } }
-
-fn present(number: Int) -> Cell { :present(:integer(number)) }
+import ./helpers { found, present }
 
 fn two_columns() -> Grid { Grid.new([:number, :number], [[1, 3, 1], [1, 3, 2]]) }
 

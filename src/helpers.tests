@@ -1,11 +1,18 @@
 import codec
 import ./ber
 import ./oid { Oid }
+import ./reply { Binding }
+import ./scan { Cell }
 
 // Reads bytes such as "30 03 02 01 05".
 pub fn hex(text: Str) -> List<u8> { codec.from_hex(text.replace(" ", "")) else panic("not hex") }
 
-// A binding whose value is a number.
+// A decoded binding whose value is a number.
+pub fn found(oid: Oid, number: Int) -> Binding { Binding { oid, answer: :found(:integer(number)) } }
+
+pub fn present(number: Int) -> Cell { :present(:integer(number)) }
+
+// The bytes of a binding whose value is a number.
 pub fn number_at(name: Oid, number: i32) -> List<u8> { binding(name, ber.integer(number)) }
 
 pub fn end_of_view_at(name: Oid) -> List<u8> { binding(name, [0x82, 0]) }

@@ -1,4 +1,4 @@
-fn found(oid: Oid, number: Int) -> Binding { Binding { oid, answer: :found(:integer(number)) } }
+import ./helpers { found }
 
 const end = Binding { oid: [1, 3], answer: :end_of_view }
 

@@ -3,10 +3,12 @@
 import ../racktables { Walk, compare_polls }
 import ../src/change { Change, format_change }
 import ../src/comparison { CompareError, Comparison, Role }
+import ../src/helpers { Response }
 import ../src/layout { Layout }
 import ../src/timing { Timing }
 import ../src/value { Value }
-import ./polls { Line, answer, start_walk, value_at, walk_all }
+import ./polls { Line, value_at, walk_all }
+import ./walks { exchange, start_walk }
 
 const ports = Layout { key: [:number], columns: [[1, 3, 1], [1, 3, 2]] }
 const largest = u64.max_value()
@@ -134,11 +136,13 @@ test "a row that the earlier walk lacks is missing if it was passed, and otherwi
     ([[1, 2]], [:missing, :unread, :unread, :unread]),
   )
 
-  var earlier = start_walk(ports)
-  answer(edit earlier, 1, rows.flat_map(row => [
+  bindings = rows.flat_map(row => [
     value_at([1, 3, 1, row[0]], named("eth")),
     value_at([1, 3, 2, row[1]], :counter32(0)),
-  ]))
+  ])
+
+  var earlier = start_walk(ports)
+  exchange(edit earlier, Response { id: 1, bindings })
 
   compared = compare(earlier, poll([[1, 50], [2, 50], [3, 50], [4, 50]]))
   expect changes(compared) == expected and not compared.is_complete

@@ -4,12 +4,13 @@
 import ../racktables { Walk, compare_polls }
 import ../src/change { Change }
 import ../src/comparison { ComparedCell, ComparedRow, Role }
-import ../src/helpers { end_of_view_at }
+import ../src/helpers { Response, end_of_view_at }
 import ../src/layout { Layout }
 import ../src/scan { Cell }
 import ../src/timing { Timing }
 import ../src/value { Value }
-import ./polls { answer, start_walk, value_at }
+import ./polls { value_at }
+import ./walks { exchange, start_walk }
 
 const three_columns = Layout { key: [:number], columns: [[1, 3, 0], [1, 3, 1], [1, 3, 2]] }
 const row_numbers: [u32; 3] = [9, 10, 4294967295]
@@ -61,7 +62,7 @@ fn Device.walk(self) -> Walk {
   })
 
   var walk = start_walk(three_columns)
-  if not bindings.is_empty() { answer(edit walk, 1, bindings) }
+  if not bindings.is_empty() { exchange(edit walk, Response { id: 1, bindings }) }
   walk
 }
 

@@ -1,13 +1,14 @@
 // Walks a simulated device, and compares the table with one that's looked up directly in the
 // device's data.
 
-import ../racktables { Settings, Walk }
 import ../src/ber { Reader }
 import ../src/grid { Row }
 import ../src/helpers { Response, end_of_view_at, number_at }
 import ../src/layout { Layout }
 import ../src/oid { Oid }
+import ../src/protocol { Version }
 import ../src/scan { Cell }
+import ./walks { start_walk }
 
 // With so few numbers, columns often share keys, or parts of keys. As text, they sort differently.
 table Arc | number: u32 {
@@ -120,12 +121,17 @@ fn Device.expected_rows(self, columns: [Arc]) -> List<Row> {
   rows
 }
 
-fn Device.start_walk(self, columns: [Arc], batch_size: Count) -> Walk {
-  Walk.new(
-    Settings { version: if @is_v1 { :v1 } else { :v2c }, community: "public".bytes, batch_size },
-    Layout { key: [:number, :number], columns: columns.map(column => [1, 3, column.number]) },
-  )
+fn Device.version(self) -> Version {
+  if @is_v1 { :v1 } else { :v2c }
 }
+
+fn layout_of(columns: [Arc]) -> Layout {
+  Layout { key: [:number, :number], columns: columns.map(column => [1, 3, column.number]) }
+}
+
+// The most replies that a walk needs. Each of 4 columns has at most 9 cells and an end, and a
+// request can shrink 4 times.
+const max_replies = 4 * (9 + 1) + 4
 
 test "a walk gives the device's table, however its replies are cut up, repeated or run on" (
   device: Device,
@@ -133,25 +139,24 @@ test "a walk gives the device's table, however its replies are cut up, repeated 
   batch_size: Count,
 ) {
   expected = device.expected_rows(columns)
-  var poll = device.start_walk(columns, batch_size)
+  var walk = start_walk(layout_of(columns), batch_size, device.version())
 
-  // Each of 4 columns has at most 9 cells and an end, and a request can shrink 4 times.
   var earlier = List<List<u8>>()
-  for id in 0..=44 {
-    :send(packet) = poll.next_request(i32(id)) else break
-    for stale in earlier { expect poll.receive(stale) == :unexpected }
+  for id in 0..=max_replies {
+    :send(packet) = walk.next_request(i32(id)) else break
+    for stale in earlier { expect walk.receive(stale) == :unexpected }
     earlier.push(device.answer(packet))
-    expect poll.receive(earlier[id]) == :accepted
+    expect walk.receive(earlier[id]) == :accepted
 
     // Whatever a partial table says is already the truth.
-    for row in poll.table().rows {
+    for row in walk.table().rows {
       truth = expected.first_where(each => each.key == row.key) else panic("an invented row")
       for at, cell in row.cells { expect cell is :unread or cell == truth.cells[at] }
     }
   }
 
-  expect poll.next_request(-1) == :complete
-  expect poll.table().is_complete and poll.table().rows == expected
+  expect walk.next_request(-1) == :complete
+  expect walk.table().is_complete and walk.table().rows == expected
 }
 
 // What becomes of a request. Unless it's answered in time, the caller asks for less. The reply may
@@ -164,26 +169,27 @@ test "a walk gives the device's table, whenever and however often it asks for le
   batch_size: Count,
   fates: List<Fate>,
 ) {
-  var poll = device.start_walk(columns, batch_size), delayed = List<List<u8>>()
-  for id in 0..=fates.size + 44 {
-    :send(packet) = poll.next_request(i32(id)) else break
-    if delayed.pop() is some(stale) { expect poll.receive(stale) == :unexpected }
+  var walk = start_walk(layout_of(columns), batch_size, device.version())
+  var delayed = List<List<u8>>()
+  for id in 0..=fates.size + max_replies {
+    :send(packet) = walk.next_request(i32(id)) else break
+    if delayed.pop() is some(stale) { expect walk.receive(stale) == :unexpected }
 
     reply = device.answer(packet)
     fate = fates.get(id) else :answered
     if fate is :answered {
-      expect poll.receive(reply) == :accepted
+      expect walk.receive(reply) == :accepted
       continue
     }
 
-    before = poll.table()
-    took_step = poll.ask_for_less()
-    expect poll.table() == before
-    if fate is :late { expect (poll.receive(reply) is :accepted) == not took_step }
+    before = walk.table()
+    took_step = walk.ask_for_less()
+    expect walk.table() == before
+    if fate is :late { expect (walk.receive(reply) is :accepted) == not took_step }
     if fate is :later { delayed.push(reply) }
   }
 
-  expect poll.table().is_complete and poll.table().rows == device.expected_rows(columns)
+  expect walk.table().is_complete and walk.table().rows == device.expected_rows(columns)
 }
 
 // With so few ids, the caller often gives one again.
@@ -201,13 +207,14 @@ test "whatever ids are given, a reply is never taken for the answer to another r
   batch_size: Count,
   events: List<Event>,
 ) {
-  var poll = device.start_walk(columns, batch_size), history = List<Sent>(), round = 0
+  var walk = start_walk(layout_of(columns), batch_size, device.version())
+  var history = List<Sent>(), round = 0
   for event in events {
     match event {
       :ask(id) => {
         is_spent = history.any(sent => sent.id == id and sent.round < round)
-        step = poll.next_request(id)
-        expect (step is :used_id) == (is_spent and not poll.table().is_complete)
+        step = walk.next_request(id)
+        expect (step is :used_id) == (is_spent and not walk.table().is_complete)
         if step is :send(packet) {
           history.push(Sent { id, round, reply: device.answer(packet) })
         }
@@ -216,7 +223,7 @@ test "whatever ids are given, a reply is never taken for the answer to another r
         if history.is_empty() { continue }
         sent = history[history.size - 1 - age % history.size]
         latest = history[history.size - 1]
-        is_accepted = poll.receive(sent.reply) is :accepted
+        is_accepted = walk.receive(sent.reply) is :accepted
         expect is_accepted == (sent.id == latest.id and latest.round == round)
         if is_accepted {
           expect sent.round == round
@@ -224,16 +231,16 @@ test "whatever ids are given, a reply is never taken for the answer to another r
         }
       }
       :ask_for_less => {
-        if poll.ask_for_less() { round += 1 }
+        if walk.ask_for_less() { round += 1 }
       }
     }
   }
 
   // Fresh ids then finish the walk, with nothing lost.
-  for id in 100..=144 {
-    :send(packet) = poll.next_request(i32(id)) else break
-    expect poll.receive(device.answer(packet)) == :accepted
+  for id in 100..=100 + max_replies {
+    :send(packet) = walk.next_request(i32(id)) else break
+    expect walk.receive(device.answer(packet)) == :accepted
   }
 
-  expect poll.table().is_complete and poll.table().rows == device.expected_rows(columns)
+  expect walk.table().is_complete and walk.table().rows == device.expected_rows(columns)
 }

@@ -1,19 +1,11 @@
 // Makes polls for the tests of comparing, by giving replies to real walks.
 
-import ../racktables { Settings, Walk }
+import ../racktables { Walk }
 import ../src/ber
 import ../src/helpers { Response, binding, end_of_view_at }
 import ../src/layout { Layout }
 import ../src/value { Value }
-
-pub fn start_walk(layout: Layout) -> Walk {
-  Walk.new(Settings { version: :v2c, community: "public".bytes, batch_size: 50 }, layout)
-}
-
-pub fn answer(edit walk: Walk, id: i32, bindings: List<List<u8>>) {
-  expect walk.next_request(id) is :send(_)
-  expect walk.receive(Response { id, bindings }.bytes()) == :accepted
-}
+import ./walks { exchange, start_walk }
 
 pub fn value_at(name: List<u32>, value: Value) -> List<u8> {
   binding(name, match value {
@@ -41,7 +33,10 @@ pub fn walk_all(layout: Layout, lines: [Line]) -> Walk {
     bindings.push(end_of_view_at(column))
   }
 
-  for id, one in bindings { answer(edit walk, i32(id), [one]) }
+  for id, one in bindings {
+    exchange(edit walk, Response { id: i32(id), bindings: [one] })
+  }
+
   expect walk.table().is_complete
   walk
 }
