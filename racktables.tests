@@ -5,7 +5,10 @@ import ./src/oid { Oid }
 import ./src/scan { Cell }
 import ./tests/walks { exchange, start_walk }
 
-const pair = Layout { key: [:number], columns: [[1, 3, 1], [1, 3, 2]] }
+// A layout whose key is one number. The cell in row 9 of its column 2 is 1.3.2.9.
+fn numbered(columns: [u32]) -> Layout {
+  Layout { key: [:number], columns: columns.map(column => [1, 3, column]) }
+}
 
 fn sends(id: i32, operation: Operation, oids: [Oid], version: Version = :v2c) -> Step {
   :send(request.encode_request(Request { version, community: "public".bytes, id, operation, oids }))
@@ -15,21 +18,14 @@ fn bulk(max_repetitions: i32) -> Operation { :get_bulk(Bulk { non_repeaters: 0, 
 
 fn Walk.cells(self) -> List<List<Cell>> { @table().rows.map(row => row.cells) }
 
-// An identifier in the interface table, such as `if_entry([2, 1])` for row 1 of column 2.
-fn if_entry(rest: [u32]) -> Oid { [1, 3, 6, 1, 2, 1, 2, 2, 1] + rest }
-
-fn if_columns(numbers: [u32]) -> Layout {
-  Layout { key: [:number], columns: numbers.map(number => if_entry([number])) }
-}
-
-fn one_at(column: u32, row: u32) -> List<u8> { number_at(if_entry([column, row]), 1) }
+fn one_at(column: u32, row: u32) -> List<u8> { number_at([1, 3, column, row], 1) }
 
 fn ones_at(cells: [[u32; 2]]) -> List<List<u8>> { cells.map(cell => one_at(cell[0], cell[1])) }
 
 fn Walk.indexes(self) -> List<List<u32>> { @table().rows.map(row => row.index) }
 
 test "each column resumes where its own values stopped" {
-  var walk = start_walk(pair, 2)
+  var walk = start_walk(numbered([1, 2]), 2)
   expect walk.next_request(1) == sends(1, bulk(2), [[1, 3, 1], [1, 3, 2]])
 
   // The batch is cut short in its second round.
@@ -51,13 +47,14 @@ test "each column resumes where its own values stopped" {
 }
 
 test "version 1 and a batch of one ask with get-next" {
-  var old_device = start_walk(pair, 50, :v1), cautious = start_walk(pair, 1)
-  expect old_device.next_request(1) == sends(1, :get_next, pair.columns, :v1)
-  expect cautious.next_request(1) == sends(1, :get_next, pair.columns)
+  layout = numbered([1, 2])
+  var old_device = start_walk(layout, 50, :v1), cautious = start_walk(layout, 1)
+  expect old_device.next_request(1) == sends(1, :get_next, layout.columns, :v1)
+  expect cautious.next_request(1) == sends(1, :get_next, layout.columns)
 }
 
 test "a reply that fails to advance ends the walk for good" {
-  var walk = start_walk(pair, 5)
+  var walk = start_walk(numbered([1, 2]), 5)
   exchange(edit walk, Response { id: 1, bindings: [number_at([1, 3, 1, 10], 1)] })
 
   stuck: Oid = each([1, 3, 1, 10], [1, 3, 1, 9], [1, 2])
@@ -74,7 +71,7 @@ test "a reply that fails to advance ends the walk for good" {
 }
 
 test "a batch can't go back into a column that has ended" {
-  var walk = start_walk(pair, 5)
+  var walk = start_walk(numbered([1, 2]), 5)
   beyond = number_at([1, 3, 5], 1)
   exchange(edit walk, Response { id: 1, bindings: [beyond, beyond, number_at([1, 3, 1, 1], 2)] })
   expect walk.next_request(2) == :failed(:not_advancing(Offender { column: 0, oid: [1, 3, 1, 1] }))
@@ -82,10 +79,10 @@ test "a batch can't go back into a column that has ended" {
 }
 
 test "disorder beyond a column that has ended doesn't fail the longer columns" {
-  var walk = start_walk(if_columns([2, 8]), 4)
+  var walk = start_walk(numbered([2, 8]), 4)
   bindings = ones_at([[2, 1], [8, 1], [2, 2], [9, 2], [2, 3], [9, 1], [2, 4], [9, 3]])
   exchange(edit walk, Response { id: 1, bindings })
-  expect walk.next_request(2) == sends(2, bulk(4), [if_entry([2, 4])])
+  expect walk.next_request(2) == sends(2, bulk(4), [[1, 3, 2, 4]])
 
   exchange(edit walk, Response { id: 2, bindings: ones_at([[2, 5], [3, 1], [3, 2], [3, 3]]) })
   expect walk.next_request(3) == :complete and walk.table().is_complete
@@ -95,49 +92,50 @@ test "disorder beyond a column that has ended doesn't fail the longer columns" {
 }
 
 test "once a column has ended, what lies beyond it is ignored, and so is an end of view" {
-  end = end_of_view_at(if_entry([2, 1]))
+  end = end_of_view_at([1, 3, 2, 1])
   rest: List<List<u8>> = each(
     ones_at([[20, 1], [20, 1], [3, 1]]),
     [end, one_at(3, 1)],
     [one_at(3, 2), end, one_at(3, 1)],
-    [one_at(3, 1), helpers.binding(if_entry([3]), [0x81, 0]), end],
+    [one_at(3, 1), helpers.binding([1, 3, 3], [0x81, 0]), end],
   )
 
-  var walk = start_walk(if_columns([2]), 4)
+  var walk = start_walk(numbered([2]), 4)
   exchange(edit walk, Response { id: 1, bindings: [one_at(2, 1)] + rest })
   expect walk.next_request(2) == :complete and walk.table().is_complete
   expect walk.indexes() == [[1]]
 }
 
 test "once a column has ended, an identifier in it or before it still fails to advance" {
-  end = end_of_view_at(if_entry([2, 1]))
+  end = end_of_view_at([1, 3, 2, 1])
   ending: List<List<u8>> =
     each([one_at(3, 1)], [end], ones_at([[3, 2], [3, 1]]), [end, one_at(3, 1)])
-  oid = if_entry(each([2, 2], [1, 9], [2, 1], [2, 4294967295], [2], []))
+  oid: Oid =
+    each([1, 3, 2, 2], [1, 3, 1, 9], [1, 3, 2, 1], [1, 3, 2, 4294967295], [1, 3, 2], [1, 3])
 
-  var walk = start_walk(if_columns([2]), 4)
+  var walk = start_walk(numbered([2]), 4)
   exchange(edit walk, Response { id: 1, bindings: [one_at(2, 1)] + ending + [number_at(oid, 1)] })
   expect walk.next_request(2) == :failed(:not_advancing(Offender { column: 0, oid }))
   expect walk.indexes() == [[1]] and not walk.table().is_complete
 }
 
 test "what an ended column ignores fills no cell in another" {
-  var walk = start_walk(if_columns([2, 8]), 4)
+  var walk = start_walk(numbered([2, 8]), 4)
   bindings = ones_at([[3, 1], [8, 1], [8, 7], [8, 2], [8, 3]])
   exchange(edit walk, Response { id: 1, bindings })
   expect walk.indexes() == [[1], [2]]
-  expect walk.next_request(2) == sends(2, bulk(4), [if_entry([8, 2])])
+  expect walk.next_request(2) == sends(2, bulk(4), [[1, 3, 8, 2]])
 }
 
 test "a reply with no values, or a get-next's with too few or too many, ends the walk" {
   (batch_size, count): (i32, Size) = each((5, 0), (1, 0), (1, 1), (1, 3))
-  var walk = start_walk(pair, batch_size)
+  var walk = start_walk(numbered([1, 2]), batch_size)
   exchange(edit walk, Response { id: 1, bindings: List.filled(count, number_at([1, 3, 9], 1)) })
   expect walk.next_request(2) == :failed(:wrong_count(count))
 }
 
 test "a refusal ends the walk, and names the layout's column" {
-  var walk = start_walk(pair, 5)
+  var walk = start_walk(numbered([1, 2]), 5)
   exchange(edit walk, Response { id: 1, bindings: [number_at([1, 3, 2, 1], 1)] })
 
   (index, column): (i32, Size?) = each((1, some(1)), (0, none), (2, none), (-1, none))
@@ -147,7 +145,7 @@ test "a refusal ends the walk, and names the layout's column" {
 }
 
 test "early, foreign, damaged, repeated and late packets change nothing" {
-  var walk = start_walk(pair, 5)
+  var walk = start_walk(numbered([1, 2]), 5)
   good = Response { id: 1, bindings: [number_at([1, 3, 1, 1], 7)] }
   expect walk.receive(good.bytes()) == :unexpected
 
@@ -166,7 +164,7 @@ test "early, foreign, damaged, repeated and late packets change nothing" {
 }
 
 test "a repeated reply doesn't end another column when its id is given again" {
-  var walk = start_walk(if_columns([3, 2]), 1, :v1)
+  var walk = start_walk(numbered([3, 2]), 1, :v1)
   exchange(edit walk, Response { version: 0, id: 7, bindings: [one_at(3, 1), one_at(2, 1)] })
   ending = Response { version: 0, id: 8, status: 2, index: 1 }
   exchange(edit walk, ending)
@@ -182,48 +180,49 @@ test "a repeated reply doesn't end another column when its id is given again" {
 }
 
 test "a reply spends the ids that got no answer too, and a refused id changes nothing" {
-  var walk = start_walk(if_columns([2]), 1)
+  var walk = start_walk(numbered([2]), 1)
   for id in [5, 5, 6] {
-    expect walk.next_request(i32(id)) == sends(i32(id), :get_next, [if_entry([2])])
+    expect walk.next_request(i32(id)) == sends(i32(id), :get_next, [[1, 3, 2]])
   }
 
   expect walk.receive(Response { id: 5, bindings: [one_at(2, 1)] }.bytes()) == :unexpected
   expect walk.receive(Response { id: 6, bindings: [one_at(2, 1)] }.bytes()) == :accepted
   expect walk.next_request(5) == :used_id
-  expect walk.next_request(4) == sends(4, :get_next, [if_entry([2, 1])])
+  expect walk.next_request(4) == sends(4, :get_next, [[1, 3, 2, 1]])
   expect walk.next_request(6) == :used_id
   expect walk.receive(Response { id: 4, bindings: [one_at(2, 2)] }.bytes()) == :accepted
   expect walk.indexes() == [[1], [2]]
 }
 
 test "a reply of too-big spends its id" {
-  var walk = start_walk(if_columns([2]), 4)
+  var walk = start_walk(numbered([2]), 4)
   exchange(edit walk, Response { id: 1, status: 1 })
   expect walk.next_request(1) == :used_id
-  expect walk.next_request(2) == sends(2, bulk(2), [if_entry([2])])
+  expect walk.next_request(2) == sends(2, bulk(2), [[1, 3, 2]])
 }
 
 test "a walk that has failed says so, even for a spent id" {
-  var walk = start_walk(if_columns([2]), 4)
+  var walk = start_walk(numbered([2]), 4)
   exchange(edit walk, Response { id: 1 })
   expect walk.next_request(1) == :failed(:wrong_count(0))
 }
 
 test "a value with the tag of an end of view doesn't cut its column short" {
-  var walk = start_walk(Layout { ..pair, columns: [[1, 3, 1]] }, 5)
+  var walk = start_walk(numbered([1]), 5)
   exchange(edit walk, Response { id: 1, bindings: [helpers.binding([1, 3, 1, 1], [0x82, 1, 5])] })
   expect walk.next_request(2) == sends(2, bulk(5), [[1, 3, 1, 1]])
   expect walk.cells() is [[:present(:unreadable(_))]]
 }
 
 test "a walk that couldn't work isn't started" {
-  expect start_walk(pair, each(0, -1)) fails :bad_batch_size
-  expect start_walk(Layout { ..pair, key: [] }, 1) fails :no_key
-  expect start_walk(Layout { ..pair, columns: [] }, 1) fails :no_columns
-  expect start_walk(Layout { ..pair, columns: [[1, 3], [1]] }, 1) fails :bad_column(1)
-  expect start_walk(Layout { ..pair, key: [:number, :implied_string] }, 1) succeeds
+  layout = numbered([1, 2])
+  expect start_walk(layout, each(0, -1)) fails :bad_batch_size
+  expect start_walk(Layout { ..layout, key: [] }, 1) fails :no_key
+  expect start_walk(Layout { ..layout, columns: [] }, 1) fails :no_columns
+  expect start_walk(Layout { ..layout, columns: [[1, 3], [1]] }, 1) fails :bad_column(1)
+  expect start_walk(Layout { ..layout, key: [:number, :implied_string] }, 1) succeeds
   expect start_walk(
-    Layout { ..pair, key: [each(:implied_string, :implied_oid), :number] },
+    Layout { ..layout, key: [each(:implied_string, :implied_oid), :number] },
     1,
   ) fails :implied_not_last(0)
 }
@@ -243,11 +242,12 @@ test "a walk that's wrong in several ways is refused for the first" {
 }
 
 test "a reply that would be too big shrinks the batch, then the columns, and then fails" {
-  var walk = start_walk(pair, 5)
+  layout = numbered([1, 2])
+  var walk = start_walk(layout, 5)
   exchange(edit walk, Response { id: 1, status: 1 })
-  expect walk.next_request(2) == sends(2, bulk(2), pair.columns)
+  expect walk.next_request(2) == sends(2, bulk(2), layout.columns)
   exchange(edit walk, Response { id: 2, status: 1 })
-  expect walk.next_request(3) == sends(3, :get_next, pair.columns)
+  expect walk.next_request(3) == sends(3, :get_next, layout.columns)
   exchange(edit walk, Response { id: 3, status: 1 })
   expect walk.next_request(4) == sends(4, :get_next, [[1, 3, 1]])
 
@@ -259,11 +259,11 @@ test "a reply that would be too big shrinks the batch, then the columns, and the
 }
 
 test "the columns in a request are halved, and not cut straight to one" {
-  columns: List<Oid> = [[1, 3, 1], [1, 3, 2], [1, 3, 3], [1, 3, 4], [1, 3, 5]]
-  var walk = start_walk(Layout { ..pair, columns }, 1)
+  layout = numbered([1, 2, 3, 4, 5])
+  var walk = start_walk(layout, 1)
   for count in [5, 2, 1] {
     id = i32(count)
-    expect walk.next_request(id) == sends(id, :get_next, columns[..count])
+    expect walk.next_request(id) == sends(id, :get_next, layout.columns[..count])
     exchange(edit walk, Response { id, status: 1 })
   }
 
@@ -271,9 +271,10 @@ test "the columns in a request are halved, and not cut straight to one" {
 }
 
 test "after a get-next in either version, no-such-name ends just the column that it blames" {
+  layout = numbered([1, 2])
   version = each(Version.all)
-  var walk = start_walk(pair, 1, version)
-  echo = pair.columns.map(column => number_at(column, 0))
+  var walk = start_walk(layout, 1, version)
+  echo = layout.columns.map(column => number_at(column, 0))
   exchange(edit walk, Response {
     version: i32(version.number),
     id: 1,
@@ -289,7 +290,7 @@ test "after a get-next in either version, no-such-name ends just the column that
 test "any other error status ends the walk, and neither ends a column nor fills a cell" {
   (version, batch_size): (Version, i32) = each((:v1, 1), (:v2c, 1), (:v2c, 5))
   status: i32 = each(-2147483648, -2, -1, 3, 4, 5, 6, 13, 16, 18, 19, 256, 257, 258)
-  var walk = start_walk(pair, batch_size, version)
+  var walk = start_walk(numbered([1, 2]), batch_size, version)
   first = Response {
     version: i32(version.number),
     id: 1,
@@ -307,7 +308,7 @@ test "any other error status ends the walk, and neither ends a column nor fills 
 }
 
 test "an error names the layout's column, and keeps the values before it in the reply" {
-  var walk = start_walk(Layout { ..pair, columns: [[1, 3, 0]] + pair.columns }, 5)
+  var walk = start_walk(numbered([0, 1, 2]), 5)
   exchange(edit walk, Response { id: 1, bindings: [end_of_view_at([1, 3, 0])] })
 
   // The first column has ended, so the request's second column is the layout's third.
@@ -324,13 +325,13 @@ test "an error names the layout's column, and keeps the values before it in the 
 
 test "no-such-name is an error if it blames no column, or answers a batch" {
   (batch_size, index, column): (i32, i32, Size?) = each((1, 0, none), (1, 3, none), (5, 1, some(0)))
-  var walk = start_walk(pair, batch_size)
+  var walk = start_walk(numbered([1, 2]), batch_size)
   exchange(edit walk, Response { id: 1, status: 2, index })
   expect walk.next_request(2) == :failed(:refused(Refusal { status: 2, column }))
 }
 
 test "asking for less halves the batch, then the columns, and then changes nothing" {
-  layout = if_columns([1, 2, 3])
+  layout = numbered([1, 2, 3])
   var walk = start_walk(layout, 20)
   expect walk.next_request(0) == sends(0, bulk(20), layout.columns)
 
@@ -348,11 +349,11 @@ test "asking for less halves the batch, then the columns, and then changes nothi
   }
 
   expect not walk.ask_for_less()
-  expect walk.next_request(6) == sends(6, :get_next, [if_entry([1])])
+  expect walk.next_request(6) == sends(6, :get_next, [[1, 3, 1]])
 }
 
 test "in version 1, asking for less halves the columns at once" {
-  layout = if_columns([1, 2, 3, 4, 5])
+  layout = numbered([1, 2, 3, 4, 5])
   var walk = start_walk(layout, 20, :v1)
   expect walk.next_request(1) == sends(1, :get_next, layout.columns, :v1)
   expect walk.ask_for_less()
@@ -363,7 +364,7 @@ test "in version 1, asking for less halves the columns at once" {
 }
 
 test "asking for less keeps the table, and the walk goes on from there at the smaller size" {
-  var walk = start_walk(if_columns([1, 2]), 4)
+  var walk = start_walk(numbered([1, 2]), 4)
   bindings = ones_at([[1, 1], [2, 1], [1, 2], [2, 2], [1, 3], [2, 3], [1, 4], [2, 4]])
   exchange(edit walk, Response { id: 1, bindings })
   expect walk.next_request(2) is :send(_)
@@ -374,12 +375,12 @@ test "asking for less keeps the table, and the walk goes on from there at the sm
   expect walk.table() == before and not before.is_complete
   expect walk.indexes() == [[1], [2], [3], [4]] and walk.cells() == List.filled(4, full)
 
-  expect walk.next_request(3) == sends(3, bulk(2), [if_entry([1, 4]), if_entry([2, 4])])
+  expect walk.next_request(3) == sends(3, bulk(2), [[1, 3, 1, 4], [1, 3, 2, 4]])
   third = Response { id: 3, bindings: ones_at([[1, 5], [2, 6], [1, 6], [2, 7]]) }
   expect walk.receive(third.bytes()) == :accepted
 
-  expect walk.next_request(4) == sends(4, bulk(2), [if_entry([1, 6]), if_entry([2, 7])])
-  end = end_of_view_at(if_entry([2, 7]))
+  expect walk.next_request(4) == sends(4, bulk(2), [[1, 3, 1, 6], [1, 3, 2, 7]])
+  end = end_of_view_at([1, 3, 2, 7])
   fourth = Response { id: 4, bindings: [one_at(1, 7), end, one_at(2, 1), end] }
   expect walk.receive(fourth.bytes()) == :accepted
 
@@ -388,7 +389,7 @@ test "asking for less keeps the table, and the walk goes on from there at the sm
 }
 
 test "too-big and asking for less share their steps, but only too-big fails the walk" {
-  layout = if_columns([1])
+  layout = numbered([1])
   var walk = start_walk(layout, 8)
   exchange(edit walk, Response { id: 1, status: 1 })
   expect walk.next_request(2) == sends(2, bulk(4), layout.columns)
@@ -406,10 +407,10 @@ test "too-big and asking for less share their steps, but only too-big fails the 
 }
 
 test "a walk can ask for less before its first request, but not once it's complete" {
-  var walk = start_walk(if_columns([1]), 20)
+  var walk = start_walk(numbered([1]), 20)
   expect walk.ask_for_less()
-  expect walk.next_request(1) == sends(1, bulk(10), [if_entry([1])])
-  bindings = [one_at(1, 1), end_of_view_at(if_entry([1, 1]))]
+  expect walk.next_request(1) == sends(1, bulk(10), [[1, 3, 1]])
+  bindings = [one_at(1, 1), end_of_view_at([1, 3, 1, 1])]
   expect walk.receive(Response { id: 1, bindings }.bytes()) == :accepted
 
   expect not walk.ask_for_less()
@@ -418,28 +419,28 @@ test "a walk can ask for less before its first request, but not once it's comple
 }
 
 test "a walk that has failed can't ask for less, however large its request was" {
-  var walk = start_walk(pair, 20)
+  var walk = start_walk(numbered([1, 2]), 20)
   exchange(edit walk, Response { id: 1 })
   expect not walk.ask_for_less()
   expect walk.next_request(2) == :failed(:wrong_count(0))
 }
 
 test "asking for less doesn't count the columns that have ended" {
-  var walk = start_walk(if_columns([1, 2, 3, 4]), 1, :v1)
+  var walk = start_walk(numbered([1, 2, 3, 4]), 1, :v1)
   exchange(edit walk, Response {
     version: 0,
     id: 1,
     bindings: ones_at([[3, 1], [3, 1], [3, 1], [4, 1]]),
   })
 
-  expect walk.next_request(2) == sends(2, :get_next, [if_entry([3, 1]), if_entry([4, 1])], :v1)
+  expect walk.next_request(2) == sends(2, :get_next, [[1, 3, 3, 1], [1, 3, 4, 1]], :v1)
   expect walk.ask_for_less()
-  expect walk.next_request(3) == sends(3, :get_next, [if_entry([3, 1])], :v1)
+  expect walk.next_request(3) == sends(3, :get_next, [[1, 3, 3, 1]], :v1)
   expect not walk.ask_for_less()
 }
 
 test "a late reply to the larger request is never taken for the smaller one's" {
-  var walk = start_walk(if_columns([1, 2]), 1)
+  var walk = start_walk(numbered([1, 2]), 1)
   expect walk.next_request(1) is :send(_)
   expect walk.next_request(2) is :send(_)
   expect walk.ask_for_less()
@@ -448,13 +449,13 @@ test "a late reply to the larger request is never taken for the smaller one's" {
   late = Response { id: 2, bindings: ones_at([[1, 1], [2, 1]]) }.bytes()
   expect walk.receive(late) == :unexpected
   expect walk.next_request(each(1, 2)) == :used_id
-  expect walk.next_request(3) == sends(3, :get_next, [if_entry([1])])
+  expect walk.next_request(3) == sends(3, :get_next, [[1, 3, 1]])
   expect walk.receive(late) == :unexpected
   expect walk.cells() == []
 }
 
 test "when there's nothing smaller, the reply is still awaited and its id can be sent again" {
-  var walk = start_walk(if_columns([1]), 1)
+  var walk = start_walk(numbered([1]), 1)
   first = walk.next_request(1)
   expect not walk.ask_for_less()
   if each(false, true) { expect walk.next_request(1) == first }
