@@ -24,6 +24,37 @@ fn ones_at(cells: [[u32; 2]]) -> List<List<u8>> { cells.map(cell => one_at(cell[
 
 fn Walk.indexes(self) -> List<List<u32>> { @table().rows.map(row => row.index) }
 
+// ---- Starting a walk ----
+
+test "a walk that couldn't work isn't started" {
+  layout = numbered([1, 2])
+  expect start_walk(layout, each(0, -1)) fails :bad_batch_size
+  expect start_walk(Layout { ..layout, key: [] }, 1) fails :no_key
+  expect start_walk(Layout { ..layout, columns: [] }, 1) fails :no_columns
+  expect start_walk(Layout { ..layout, columns: [[1, 3], [1]] }, 1) fails :bad_column(1)
+  expect start_walk(Layout { ..layout, key: [:number, :implied_string] }, 1) succeeds
+  expect start_walk(
+    Layout { ..layout, key: [each(:implied_string, :implied_oid), :number] },
+    1,
+  ) fails :implied_not_last(0)
+}
+
+fn setup_message(key: List<KeyField>, columns: List<Oid>) -> Text {
+  _ = start_walk(Layout { key, columns }, 0) catch error { return error.message() }
+  panic("the walk was started")
+}
+
+test "a walk that's wrong in several ways is refused for the first" {
+  misplaced: List<KeyField> = [:implied_string, :number]
+  expect setup_message([], []) == "the layout has no key fields"
+  expect setup_message(misplaced, []) == "the layout has no columns"
+  expect setup_message(misplaced, [[1, 3], [1, 40]]) == "key field 0 is implied, but isn't the last"
+  expect setup_message([:number], [[1, 3], [1, 40]]) == "column 1 isn't a valid identifier"
+  expect setup_message([:number], [[1, 3]]) == "the batch size has to be at least 1"
+}
+
+// ---- Reading values ----
+
 test "each column resumes where its own values stopped" {
   var walk = start_walk(numbered([1, 2]), 2)
   expect walk.next_request(1) == sends(1, bulk(2), [[1, 3, 1], [1, 3, 2]])
@@ -52,6 +83,15 @@ test "version 1 and a batch of one ask with get-next" {
   expect old_device.next_request(1) == sends(1, :get_next, layout.columns, :v1)
   expect cautious.next_request(1) == sends(1, :get_next, layout.columns)
 }
+
+test "a value with the tag of an end of view doesn't cut its column short" {
+  var walk = start_walk(numbered([1]), 5)
+  exchange(edit walk, Response { id: 1, bindings: [helpers.binding([1, 3, 1, 1], [0x82, 1, 5])] })
+  expect walk.next_request(2) == sends(2, bulk(5), [[1, 3, 1, 1]])
+  expect walk.cells() is [[:present(:unreadable(_))]]
+}
+
+// ---- Order, and the end of a column ----
 
 test "a reply that fails to advance ends the walk for good" {
   var walk = start_walk(numbered([1, 2]), 5)
@@ -127,11 +167,29 @@ test "what an ended column ignores fills no cell in another" {
   expect walk.next_request(2) == sends(2, bulk(4), [[1, 3, 8, 2]])
 }
 
+// ---- Errors ----
+
 test "a reply with no values, or a get-next's with too few or too many, ends the walk" {
   (batch_size, count): (i32, Size) = each((5, 0), (1, 0), (1, 1), (1, 3))
   var walk = start_walk(numbered([1, 2]), batch_size)
   exchange(edit walk, Response { id: 1, bindings: List.filled(count, number_at([1, 3, 9], 1)) })
   expect walk.next_request(2) == :failed(:wrong_count(count))
+}
+
+test "an error names the layout's column, and keeps the values before it in the reply" {
+  var walk = start_walk(numbered([0, 1, 2]), 5)
+  exchange(edit walk, Response { id: 1, bindings: [end_of_view_at([1, 3, 0])] })
+
+  // The first column has ended, so the request's second column is the layout's third.
+  (oid, failure): (Oid, WalkError) = each(
+    ([1, 3, 2, 1, 1], :bad_key(Offender { column: 2, oid: [1, 3, 2, 1, 1] })),
+    ([1, 3, 2], :not_advancing(Offender { column: 2, oid: [1, 3, 2] })),
+  )
+
+  bindings = [number_at([1, 3, 1, 1], 1), number_at(oid, 2), number_at([1, 3, 1, 2], 3)]
+  exchange(edit walk, Response { id: 2, bindings })
+  expect walk.next_request(3) == :failed(failure)
+  expect walk.cells() == [[:missing, present(1), :unread]]
 }
 
 test "a refusal ends the walk, and names the layout's column" {
@@ -143,6 +201,52 @@ test "a refusal ends the walk, and names the layout's column" {
   expect walk.next_request(3) == :failed(:refused(Refusal { status: 5, column }))
   expect walk.cells() == []
 }
+
+test "any other error status ends the walk, and neither ends a column nor fills a cell" {
+  (version, batch_size): (Version, i32) = each((:v1, 1), (:v2c, 1), (:v2c, 5))
+  status: i32 = each(-2147483648, -2, -1, 3, 4, 5, 6, 13, 16, 18, 19, 256, 257, 258)
+  var walk = start_walk(numbered([1, 2]), batch_size, version)
+  first = Response {
+    version: i32(version.number),
+    id: 1,
+    bindings: [number_at([1, 3, 1, 1], 1), number_at([1, 3, 2, 2], 2)],
+  }
+
+  exchange(edit walk, first)
+
+  // With a status of 0, these values would be accepted.
+  later = [number_at([1, 3, 1, 3], 3), number_at([1, 3, 2, 3], 4)]
+  exchange(edit walk, Response { ..first, id: 2, status, index: 1, bindings: later })
+  expect walk.next_request(3) == :failed(:refused(Refusal { status, column: 0 }))
+  expect walk.cells() == [[present(1), :missing], [:unread, present(2)]]
+  expect not walk.table().is_complete
+}
+
+test "after a get-next in either version, no-such-name ends just the column that it blames" {
+  layout = numbered([1, 2])
+  version = each(Version.all)
+  var walk = start_walk(layout, 1, version)
+  echo = layout.columns.map(column => number_at(column, 0))
+  exchange(edit walk, Response {
+    version: i32(version.number),
+    id: 1,
+    status: 2,
+    index: 2,
+    bindings: echo,
+  })
+
+  expect walk.next_request(2) == sends(2, :get_next, [[1, 3, 1]], version)
+  expect walk.cells() == []
+}
+
+test "no-such-name is an error if it blames no column, or answers a batch" {
+  (batch_size, index, column): (i32, i32, Size?) = each((1, 0, none), (1, 3, none), (5, 1, some(0)))
+  var walk = start_walk(numbered([1, 2]), batch_size)
+  exchange(edit walk, Response { id: 1, status: 2, index })
+  expect walk.next_request(2) == :failed(:refused(Refusal { status: 2, column }))
+}
+
+// ---- Stray packets and ids ----
 
 test "early, foreign, damaged, repeated and late packets change nothing" {
   var walk = start_walk(numbered([1, 2]), 5)
@@ -194,52 +298,13 @@ test "a reply spends the ids that got no answer too, and a refused id changes no
   expect walk.indexes() == [[1], [2]]
 }
 
-test "a reply of too-big spends its id" {
-  var walk = start_walk(numbered([2]), 4)
-  exchange(edit walk, Response { id: 1, status: 1 })
-  expect walk.next_request(1) == :used_id
-  expect walk.next_request(2) == sends(2, bulk(2), [[1, 3, 2]])
-}
-
 test "a walk that has failed says so, even for a spent id" {
   var walk = start_walk(numbered([2]), 4)
   exchange(edit walk, Response { id: 1 })
   expect walk.next_request(1) == :failed(:wrong_count(0))
 }
 
-test "a value with the tag of an end of view doesn't cut its column short" {
-  var walk = start_walk(numbered([1]), 5)
-  exchange(edit walk, Response { id: 1, bindings: [helpers.binding([1, 3, 1, 1], [0x82, 1, 5])] })
-  expect walk.next_request(2) == sends(2, bulk(5), [[1, 3, 1, 1]])
-  expect walk.cells() is [[:present(:unreadable(_))]]
-}
-
-test "a walk that couldn't work isn't started" {
-  layout = numbered([1, 2])
-  expect start_walk(layout, each(0, -1)) fails :bad_batch_size
-  expect start_walk(Layout { ..layout, key: [] }, 1) fails :no_key
-  expect start_walk(Layout { ..layout, columns: [] }, 1) fails :no_columns
-  expect start_walk(Layout { ..layout, columns: [[1, 3], [1]] }, 1) fails :bad_column(1)
-  expect start_walk(Layout { ..layout, key: [:number, :implied_string] }, 1) succeeds
-  expect start_walk(
-    Layout { ..layout, key: [each(:implied_string, :implied_oid), :number] },
-    1,
-  ) fails :implied_not_last(0)
-}
-
-fn setup_message(key: List<KeyField>, columns: List<Oid>) -> Text {
-  _ = start_walk(Layout { key, columns }, 0) catch error { return error.message() }
-  panic("the walk was started")
-}
-
-test "a walk that's wrong in several ways is refused for the first" {
-  misplaced: List<KeyField> = [:implied_string, :number]
-  expect setup_message([], []) == "the layout has no key fields"
-  expect setup_message(misplaced, []) == "the layout has no columns"
-  expect setup_message(misplaced, [[1, 3], [1, 40]]) == "key field 0 is implied, but isn't the last"
-  expect setup_message([:number], [[1, 3], [1, 40]]) == "column 1 isn't a valid identifier"
-  expect setup_message([:number], [[1, 3]]) == "the batch size has to be at least 1"
-}
+// ---- "Too big" ----
 
 test "a reply that would be too big shrinks the batch, then the columns, and then fails" {
   layout = numbered([1, 2])
@@ -270,65 +335,32 @@ test "the columns in a request are halved, and not cut straight to one" {
   expect walk.next_request(3) == :failed(:too_big)
 }
 
-test "after a get-next in either version, no-such-name ends just the column that it blames" {
-  layout = numbered([1, 2])
-  version = each(Version.all)
-  var walk = start_walk(layout, 1, version)
-  echo = layout.columns.map(column => number_at(column, 0))
-  exchange(edit walk, Response {
-    version: i32(version.number),
-    id: 1,
-    status: 2,
-    index: 2,
-    bindings: echo,
-  })
-
-  expect walk.next_request(2) == sends(2, :get_next, [[1, 3, 1]], version)
-  expect walk.cells() == []
+test "a reply of too-big spends its id" {
+  var walk = start_walk(numbered([2]), 4)
+  exchange(edit walk, Response { id: 1, status: 1 })
+  expect walk.next_request(1) == :used_id
+  expect walk.next_request(2) == sends(2, bulk(2), [[1, 3, 2]])
 }
 
-test "any other error status ends the walk, and neither ends a column nor fills a cell" {
-  (version, batch_size): (Version, i32) = each((:v1, 1), (:v2c, 1), (:v2c, 5))
-  status: i32 = each(-2147483648, -2, -1, 3, 4, 5, 6, 13, 16, 18, 19, 256, 257, 258)
-  var walk = start_walk(numbered([1, 2]), batch_size, version)
-  first = Response {
-    version: i32(version.number),
-    id: 1,
-    bindings: [number_at([1, 3, 1, 1], 1), number_at([1, 3, 2, 2], 2)],
-  }
+test "too-big and asking for less share their steps, but only too-big fails the walk" {
+  layout = numbered([1])
+  var walk = start_walk(layout, 8)
+  exchange(edit walk, Response { id: 1, status: 1 })
+  expect walk.next_request(2) == sends(2, bulk(4), layout.columns)
+  expect walk.ask_for_less()
+  expect walk.next_request(3) == sends(3, bulk(2), layout.columns)
+  expect walk.receive(Response { id: 3, status: 1 }.bytes()) == :accepted
+  expect walk.next_request(4) == sends(4, :get_next, layout.columns)
 
-  exchange(edit walk, first)
-
-  // With a status of 0, these values would be accepted.
-  later = [number_at([1, 3, 1, 3], 3), number_at([1, 3, 2, 3], 4)]
-  exchange(edit walk, Response { ..first, id: 2, status, index: 1, bindings: later })
-  expect walk.next_request(3) == :failed(:refused(Refusal { status, column: 0 }))
-  expect walk.cells() == [[present(1), :missing], [:unread, present(2)]]
-  expect not walk.table().is_complete
+  expect not walk.ask_for_less()
+  expect walk.next_request(5) == sends(5, :get_next, layout.columns)
+  expect walk.receive(Response { id: 5, status: 1 }.bytes()) == :accepted
+  expect walk.next_request(6) == :failed(:too_big)
+  expect not walk.ask_for_less()
+  expect walk.next_request(7) == :failed(:too_big)
 }
 
-test "an error names the layout's column, and keeps the values before it in the reply" {
-  var walk = start_walk(numbered([0, 1, 2]), 5)
-  exchange(edit walk, Response { id: 1, bindings: [end_of_view_at([1, 3, 0])] })
-
-  // The first column has ended, so the request's second column is the layout's third.
-  (oid, failure): (Oid, WalkError) = each(
-    ([1, 3, 2, 1, 1], :bad_key(Offender { column: 2, oid: [1, 3, 2, 1, 1] })),
-    ([1, 3, 2], :not_advancing(Offender { column: 2, oid: [1, 3, 2] })),
-  )
-
-  bindings = [number_at([1, 3, 1, 1], 1), number_at(oid, 2), number_at([1, 3, 1, 2], 3)]
-  exchange(edit walk, Response { id: 2, bindings })
-  expect walk.next_request(3) == :failed(failure)
-  expect walk.cells() == [[:missing, present(1), :unread]]
-}
-
-test "no-such-name is an error if it blames no column, or answers a batch" {
-  (batch_size, index, column): (i32, i32, Size?) = each((1, 0, none), (1, 3, none), (5, 1, some(0)))
-  var walk = start_walk(numbered([1, 2]), batch_size)
-  exchange(edit walk, Response { id: 1, status: 2, index })
-  expect walk.next_request(2) == :failed(:refused(Refusal { status: 2, column }))
-}
+// ---- Asking for less ----
 
 test "asking for less halves the batch, then the columns, and then changes nothing" {
   layout = numbered([1, 2, 3])
@@ -386,24 +418,6 @@ test "asking for less keeps the table, and the walk goes on from there at the sm
 
   expect walk.table().is_complete and walk.indexes() == [[1], [2], [3], [4], [5], [6], [7]]
   expect walk.cells() == [full, full, full, full, [present(1), :missing], full, full]
-}
-
-test "too-big and asking for less share their steps, but only too-big fails the walk" {
-  layout = numbered([1])
-  var walk = start_walk(layout, 8)
-  exchange(edit walk, Response { id: 1, status: 1 })
-  expect walk.next_request(2) == sends(2, bulk(4), layout.columns)
-  expect walk.ask_for_less()
-  expect walk.next_request(3) == sends(3, bulk(2), layout.columns)
-  expect walk.receive(Response { id: 3, status: 1 }.bytes()) == :accepted
-  expect walk.next_request(4) == sends(4, :get_next, layout.columns)
-
-  expect not walk.ask_for_less()
-  expect walk.next_request(5) == sends(5, :get_next, layout.columns)
-  expect walk.receive(Response { id: 5, status: 1 }.bytes()) == :accepted
-  expect walk.next_request(6) == :failed(:too_big)
-  expect not walk.ask_for_less()
-  expect walk.next_request(7) == :failed(:too_big)
 }
 
 test "a walk can ask for less before its first request, but not once it's complete" {
