@@ -26,9 +26,7 @@
 - Rows are in the order of their indexes, so a shorter `string` key comes before a longer one.
 - A reply with no values ends the walk with an error. So does a reply to a get-next that hasn't exactly one for each column asked. A batch may be cut short anywhere after its first value.
 - "Too big" and asking for less each go on from the size that the other left. The columns that are halved are those in the request, so ones that have ended don't count.
-- A batch size of 1 asks with get-next in either version.
 - Padded lengths and numbers are accepted, as is any unsigned number without its leading zero. Bytes left over in a packet make it damaged.
-- The library only reads: it has no set requests or traps.
 - A comparison that's wrong in several ways is refused for the first of these: layouts, the number of roles, a ceiling, times. The two walks' versions and communities may differ.
 - Markers are compared by type and value, so the integer 1 differs from the gauge 1.
 
