@@ -102,7 +102,7 @@ pub fn Scan.cell(self, index: [u32]) -> Cell {
   claim if @is_finished() { result is not :unread } by {
     // A finished scan's last identifier lies beyond the column.
     oid.order_is_strict(@column, @last)
-    oid.beyond_every_cell(@last, @column)
+    oid.beyond_every_cell(@last, @column)  // So it comes after this cell's.
     oid.order_is_strict(@column + index, @last)
   }
 
